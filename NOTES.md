@@ -1,0 +1,19 @@
+# Notes
+
+## Open questions
+- SPEC.md doesn't say where a lump goes if a rock or the rim is right downwind. Here it bounces back
+  onto the rover, so a rover needs open ground to get clean.
+- SPEC.md doesn't say which mistake "threw it away" if the loser made several. Here it's the last
+  turn on which they could still have avoided losing.
+- SPEC.md doesn't say what to draw if the supplied moves stop early. Here the comic ends with "To be
+  continued".
+
+## What must always hold
+1. The total dust never changes.
+2. A rover never drives farther than its clean panels allow, or through a rock, the rim or its rival.
+3. The first rover to get spotless wins, and nobody moves after that.
+4. Every match is over by sunset, which calls a draw.
+5. When the solver claims a forced win, it holds against every reply, under the same rules that the
+   driver plays by.
+6. The flag marks a move that really lost the match, and the escape beside it really saves it.
+7. The same seed and moves always give the same comic, and it shows what really happened.
