@@ -1,0 +1,92 @@
+// The ground that a match is played on: a small grid of floor and rocks, with a rim around it.
+
+pub const columns = 5
+pub const rows = 4
+pub const square_count = columns * rows
+
+pub table Direction | letter: Str | dx: Int | dy: Int {
+  north             | "n"         | 0       | -1
+  east              | "e"         | 1       | 0
+  south             | "s"         | 0       | 1
+  west              | "w"         | -1      | 0
+}
+
+pub table Direction.opposite(self) -> Direction {
+  :north => :south
+  :east  => :west
+  :south => :north
+  :west  => :east
+}
+
+pub type Column = Int where 0 <= it < columns
+pub type Row = Int where 0 <= it < rows
+
+// The north-west corner is at 0, 0.
+pub data Square { x: Column, y: Row }
+
+// Every square, from the northern row to the southern one.
+pub const squares: List<Square> =
+  List.filled_by(square_count, i => Square { x: i % columns, y: i / columns })
+
+// Returns the square's position in `squares`.
+pub fn Square.index(self) -> Int { @y * columns + @x }
+
+// Returns the square that's `steps` away, or none if that's off the grid.
+pub fn Square.toward(self, direction: Direction, steps: Int = 1) -> Square? {
+  x = try Column.of(@x + direction.dx * steps)
+  y = try Row.of(@y + direction.dy * steps)
+  Square { x, y }
+}
+
+// Names the square as on a map, from a1 in the north-west to e4 in the south-east.
+pub fn Square.label(self) -> Text { "{Char(u8('a' + @x))}{@y + 1}" }
+
+pub table Terrain | symbol: u8 {
+  floor           | '.'
+  rock            | 'o'
+  rim             | '#'
+}
+
+pub type Crater { terrain: [Terrain; square_count] }
+
+// Reads a map that's written in the source, with a space between its rows.
+pub fn Crater.drawn(map: Str) -> Crater {
+  lines = map.words().list()
+  if lines.size != rows or lines.any(line => line.size != columns) {
+    panic("a crater's map has the wrong size")
+  }
+
+  var terrain = [Terrain.rim; square_count]
+  for square in squares {
+    terrain[square.index()] = Terrain.all.first_where(t => t.symbol == lines[square.y][square.x])
+      else panic("a crater's map has an unknown symbol")
+  }
+
+  Crater { terrain }
+}
+
+pub fn Crater.at(self, square: Square) -> Terrain { @terrain[square.index()] }
+
+pub fn Crater.floor(self) -> List<Square> { squares.filter(square => @at(square) == :floor) }
+
+// Returns the square that's `steps` away if it's floor, whatever lies in between.
+pub fn Crater.floor_toward(self, from: Square, direction: Direction, steps: Int) -> Square? {
+  square = try from.toward(direction, steps)
+  if @at(square) == :floor { square } else { none }
+}
+
+// A rock shelters the one square that's right behind it. The rim shelters nothing.
+pub fn Crater.shelters(self, square: Square, wind: Direction) -> Bool {
+  square.toward(wind.opposite()) is some(upwind) and @at(upwind) == :rock
+}
+
+// The craters that matches are dealt in.
+pub table Site | title: Str         | map: Str {
+  bowl         | "the Pudding Bowl" | "#...# ..o.. ..... #...#"
+  twins        | "Twin Pebbles"     | "#.... .o... ...o. ....#"
+  kidney       | "the Kidney Bean"  | "..#.. ..... ..o.. #...#"
+  boot         | "the Old Boot"     | "...## .o.## ..... ...o."
+  doughnut     | "the Doughnut"     | "#...# ..o.. ..o.. #...#"
+}
+
+pub fn Site.crater(self) -> Crater { Crater.drawn(@map) }
