@@ -47,8 +47,12 @@ pub type Position {
   claim @pip.dust + @mo.dust + @fallen.sum() == total_dust
   // There can't be two winners.
   claim @pip.dust > 0 or @mo.dust > 0
+  // The rovers never crash.
+  claim @pip.square != @mo.square
 
 pub fn Position.at_dawn(pip: Square, mo: Square) -> Position {
+  require pip != mo
+
   Position {
     turns_played: 0,
     pip: Rover { square: pip, dust: starting_dust },
@@ -94,8 +98,23 @@ pub table Refusal | reason: Str {
   rival           | "the other rover is in the way"
 }
 
+// The rule of the road, for claims. A rover may always park while the match is on. It may drive one
+// square for each clean panel, over floor that its rival isn't on.
+pub spec fn is_legal(day: Day, position: Position, move: Move) -> Bool {
+  if position.is_over() { return false }
+  :drive(direction, distance) = move else return true
+  rover = position.rover(position.mover())
+  distance + rover.dust <= panel_count and every steps in 1..=distance {
+    rover.square.toward(direction, steps) is some(square)
+      and day.crater.at(square) == :floor
+      and square != position.rover(position.mover().rival()).square
+  }
+}
+
 // Returns why the mover can't make this move, or none if it can.
 pub fn Position.refusal(self, day: Day, move: Move) -> Refusal? {
+  claim (result is none) == is_legal(day, self, move)
+
   if @is_over() { return :over }
   :drive(direction, distance) = move else return none
   rover = @rover(@mover())
@@ -117,12 +136,25 @@ pub fn Position.allows(self, day: Day, move: Move) -> Bool { @refusal(day, move)
 
 // Parking comes first.
 pub fn Position.legal_moves(self, day: Day) -> List<Move> {
+  claim every move: Move { result.has(move) == is_legal(day, self, move) }
+
+  every_move().filter(move => @allows(day, move))
+}
+
+fn every_move() -> List<Move> {
+  claim every move: Move { result.has(move) }
+
   var moves: List<Move> = [:park]
-  for direction in Direction.all {
-    for distance in 1..=panel_count { moves.push(:drive(direction, distance)) }
+  for distance in 1..=panel_count {
+    moves.extend([
+      :drive(:north, distance),
+      :drive(:east, distance),
+      :drive(:south, distance),
+      :drive(:west, distance),
+    ])
   }
 
-  moves.filter(move => @allows(day, move))
+  moves
 }
 
 // What the gust does with a lump of a parked rover's dust.
@@ -164,6 +196,18 @@ fn clings(lump: Square, wind: Direction, rover: Square) -> Bool {
 // Returns the position that a legal move leads to.
 pub fn Position.after(self, day: Day, move: Move) -> Position {
   require @allows(day, move)
+  claim result.turns_played == @turns_played + 1
+  spec me = @mover()
+
+  // A turn takes at most one lump off the mover. It never cleans or moves the rival.
+  claim result.rover(me).dust >= @rover(me).dust - 1
+  claim result.rover(me.rival()).dust >= @rover(me.rival()).dust
+  claim result.rover(me.rival()).square == @rover(me.rival()).square
+  claim match move {
+    :park => result.rover(me).square == @rover(me).square
+    :drive(direction, distance) =>
+      result.rover(me).square == @rover(me).square.toward(direction, distance)
+  }
 
   var mover = @rover(@mover()), rival = @rover(@mover().rival()), fallen = @fallen
   match move {
@@ -178,8 +222,9 @@ pub fn Position.after(self, day: Day, move: Move) -> Position {
         fallen[square.index()] += 1
       }
     }
-    :drive(direction, distance) => for _ in 0..distance {
-      mover.square = mover.square.toward(direction) else panic("a legal drive stays on the grid")
+    :drive(direction, distance) => for steps in 1..=distance {
+      mover.square = @rover(@mover()).square.toward(direction, steps)
+        else panic("a legal drive stays on the grid")
       mover.dust += replace(edit fallen[mover.square.index()], 0)
     }
   }

@@ -23,7 +23,9 @@ test "a lump drops in front of a rock or the rim, or bounces back if there's no 
 
 test "a lump clings to a rival that it flies over or beside" {
   day = steady_day(open_ground, :east, 2)
-  hit = crater.squares.filter(at => Position.at_dawn(square("b2"), at).flight(day) == :hit)
+  hit = crater.squares.filter(
+    at => at != square("b2") and dawn("b2", at.label()).flight(day) == :hit
+  )
   expect hit.map(at => at.label()) == ["c1", "d1", "c2", "d2", "c3", "d3"]
 
   after = dawn("b2", "d3").after(day, :park)
@@ -51,7 +53,7 @@ test "a drive is refused with its reason" {
   expect start.refusal(day, :drive(:north, 1)) == :rim
   expect start.refusal(day, :drive(:west, 1)) == :rock
   expect start.refusal(day, :drive(:south, 2)) == :rival
-  expect start.legal_moves(day) == [:park, :drive(:east, 1), :drive(:east, 2), :drive(:south, 1)]
+  expect start.legal_moves(day) == [:park, :drive(:east, 1), :drive(:south, 1), :drive(:east, 2)]
 }
 
 test "a rover with every panel covered can only park" {
