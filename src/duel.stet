@@ -1,0 +1,31 @@
+// The match driver, which plays moves and keeps the record that the comic is drawn from.
+import ./rules { Day, Move, Position, is_legal, sunset }
+
+// moves[i] leads from positions[i] to positions[i + 1].
+pub type Duel {
+  pub readonly day: Day,
+  pub readonly positions: List<Position>,
+  pub readonly moves: List<Move>,
+}
+  claim @positions.size == @moves.size + 1
+  // The record is of legal moves, and of what the rules say that they did.
+  claim every i in 0..@moves.size {
+    is_legal(@day, @positions[i], @moves[i])
+      and @positions[i + 1] == @positions[i].after(@day, @moves[i])
+  }
+  // No match goes on past sunset.
+  claim @moves.size <= @positions[@moves.size].turns_played <= sunset
+
+pub fn Duel.new(day: Day, start: Position) -> Duel { Duel { day, positions: [start], moves: [] } }
+
+pub fn Duel.now(self) -> Position { @positions[@moves.size] }
+
+// Fails with the Refusal if the move is illegal.
+pub fn Duel.play(edit self, move: Move) {
+  claim succeeds == is_legal(@day, (old self).now(), move)
+  claim @moves == if succeeds { old @moves + [move] } else { old @moves }
+
+  if @now().refusal(@day, move) is some(refusal) { fail refusal }
+  @positions.push(@now().after(@day, move))
+  @moves.push(move)
+}
