@@ -20,6 +20,7 @@ pub table Direction.opposite(self) -> Direction {
 
 pub type Column = Int where 0 <= it < columns
 pub type Row = Int where 0 <= it < rows
+pub type Steps = Int where 1 <= it <= square_count
 
 // The north-west corner is at 0, 0.
 pub data Square { x: Column, y: Row }
@@ -32,7 +33,7 @@ pub const squares: List<Square> =
 pub fn Square.index(self) -> Int { @y * columns + @x }
 
 // Returns the square that's `steps` away, or none if that's off the grid.
-pub fn Square.toward(self, direction: Direction, steps: Int = 1) -> Square? {
+pub fn Square.toward(self, direction: Direction, steps: Steps = 1) -> Square? {
   x = try Column.of(@x + direction.dx * steps)
   y = try Row.of(@y + direction.dy * steps)
   Square { x, y }
@@ -70,7 +71,7 @@ pub fn Crater.at(self, square: Square) -> Terrain { @terrain[square.index()] }
 pub fn Crater.floor(self) -> List<Square> { squares.filter(square => @at(square) == :floor) }
 
 // Returns the square that's `steps` away if it's floor, whatever lies in between.
-pub fn Crater.floor_toward(self, from: Square, direction: Direction, steps: Int) -> Square? {
+pub fn Crater.floor_toward(self, from: Square, direction: Direction, steps: Steps) -> Square? {
   square = try from.toward(direction, steps)
   if @at(square) == :floor { square } else { none }
 }

@@ -1,7 +1,6 @@
 import random
-import ./crater { Site, squares }
-import ./rules { Gust }
-import ./scenes { dawn, open_ground, steady_day }
+import ./crater { Direction, Site, squares }
+import ./scenes { dawn, open_ground, random_start, steady_day }
 
 test "a refused move leaves the record as it was" {
   var duel = Duel(steady_day(open_ground, :east, 1), dawn("a1", "a2"))
@@ -71,13 +70,9 @@ fn Model.drive(edit self, way: Str, distance: Int) -> Bool {
 
 test "matches agree with a plain model of the rules" (site: Site, seed: u64) {
   var rng = random.new(seed)
-  var forecast = [Gust { toward: :east, strength: 1 }; sunset]
-  for edit gust in forecast {
-    gust = Gust { toward: crater.Direction.all[rng.below(4)], strength: rng.between(1, 3) }
-  }
-
-  starts = rng.sample(site.crater().floor(), 2)
-  var duel = Duel(Day { crater: site.crater(), forecast }, Position.at_dawn(starts[0], starts[1]))
+  var duel = random_start(site, edit rng)
+  forecast = duel.day.forecast
+  starts = [duel.now().pip.square, duel.now().mo.square]
   var model = Model {
     map: site.map.words().map(line => Text(line)),
     spots: starts.map(at => (Int(at.x), Int(at.y))),
@@ -91,7 +86,7 @@ test "matches agree with a plain model of the rules" (site: Site, seed: u64) {
       model.park(forecast[model.turn].toward.name, forecast[model.turn].strength)
       duel.play(:park)
     } else {
-      direction = crater.Direction.all[rng.below(4)]
+      direction = Direction.all[rng.below(4)]
       distance = rng.between(1, 4)
       if model.drive(direction.name, distance) {
         duel.play(:drive(direction, distance))

@@ -114,6 +114,8 @@ pub spec fn is_legal(day: Day, position: Position, move: Move) -> Bool {
 // Returns why the mover can't make this move, or none if it can.
 pub fn Position.refusal(self, day: Day, move: Move) -> Refusal? {
   claim (result is none) == is_legal(day, self, move)
+  claim never panics
+  claim terminates
 
   if @is_over() { return :over }
   :drive(direction, distance) = move else return none
@@ -196,6 +198,8 @@ fn clings(lump: Square, wind: Direction, rover: Square) -> Bool {
 // Returns the position that a legal move leads to.
 pub fn Position.after(self, day: Day, move: Move) -> Position {
   require @allows(day, move)
+  claim never panics
+  claim terminates
   claim result.turns_played == @turns_played + 1
   spec me = @mover()
 
@@ -231,4 +235,9 @@ pub fn Position.after(self, day: Day, move: Move) -> Position {
 
   (pip, mo) = if @mover() == :pip { (mover, rival) } else { (rival, mover) }
   Position { turns_played: @turns_played + 1, pip, mo, fallen }
+}
+
+// Like `after`, but returns none for an illegal move. Claims about every move need this form.
+pub fn Position.after_if_legal(self, day: Day, move: Move) -> Position? {
+  if @allows(day, move) { @after(day, move) } else { none }
 }

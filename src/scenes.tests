@@ -1,5 +1,7 @@
 // Small set-ups for the tests of every module.
-import ./crater { Crater, Direction, Square, squares }
+import random
+import ./crater { Crater, Direction, Site, Square, squares }
+import ./duel { Duel }
 import ./rules { Day, Gust, Position, Strength, sunset }
 
 pub const open_ground = "..... ..... ..... ....."
@@ -14,3 +16,26 @@ pub fn steady_day(map: Str, toward: Direction, strength: Strength) -> Day {
 }
 
 pub fn dawn(pip: Str, mo: Str) -> Position { Position.at_dawn(square(pip), square(mo)) }
+
+// A match that hasn't begun, with any forecast and any two squares to start from.
+pub fn random_start(site: Site, edit rng: random.Rng) -> Duel {
+  var forecast = [Gust { toward: :east, strength: 1 }; sunset]
+  for edit gust in forecast {
+    gust = Gust { toward: Direction.all[rng.below(4)], strength: rng.between(1, 3) }
+  }
+
+  starts = rng.sample(site.crater().floor(), 2)
+  Duel(Day { crater: site.crater(), forecast }, Position.at_dawn(starts[0], starts[1]))
+}
+
+// A finished match, in which the rovers mostly park and sometimes drive at random.
+pub fn random_duel(site: Site, seed: u64) -> Duel {
+  var rng = random.new(seed)
+  var played = random_start(site, edit rng)
+  while not played.now().is_over() {
+    moves = played.now().legal_moves(played.day)
+    played.play(if rng.below(4) > 0 { :park } else { moves[rng.below(moves.size)] })
+  }
+
+  played
+}

@@ -1,0 +1,154 @@
+// Works out exactly who can force a win, by searching all the way to sunset.
+import ./rules { Day, Ending, Move, Player, Position, is_legal, sunset }
+
+pub spec fn forces_win(day: Day, position: Position, player: Player) -> Bool {
+  wins_within(day, position, player, sunset - position.turns_played)
+}
+
+// What a forced win is. On their own turn the player needs one move that keeps it, and on the
+// rival's turn it has to hold against every reply.
+pub spec fn wins_within(day: Day, position: Position, player: Player, turns: Int) -> Bool {
+  decreases turns
+
+  if turns <= 0 or position.is_over() { return position.rover(player).dust == 0 }
+  if position.mover() == player {
+    any move: Move {
+      position.after_if_legal(day, move) is some(next) and wins_within(day, next, player, turns - 1)
+    }
+  } else {
+    every move: Move {
+      if is_legal(day, position, move) {
+        position.after_if_legal(day, move) is some(next)
+          and wins_within(day, next, player, turns - 1)
+      }
+    }
+  }
+}
+
+// Whether the move is legal, and leaves the player with a forced win.
+pub spec fn wins_after(day: Day, position: Position, move: Move, player: Player) -> Bool {
+  position.after_if_legal(day, move) is some(next) and forces_win(day, next, player)
+}
+
+// A Solver is for one day, and remembers its answers.
+pub type Solver { pub readonly day: Day, known: Map<(Position, Player), Bool> }
+  claim every key, wins in @known { wins == forces_win(@day, key.0, key.1) }
+
+pub fn Solver.new(day: Day) -> Solver { Solver { day, known: Map() } }
+
+pub fn Solver.can_force_win(edit self, position: Position, player: Player) -> Bool {
+  claim result == forces_win(@day, position, player)
+  claim @day == old @day
+  claim terminates
+  decreases sunset - position.turns_played
+
+  if position.ending() is some(ending) { return ending == :won(player) }
+  if position.rover(player).dust > turns_left(position, player) {
+    proof too_dusty_to_win(@day, position, player)
+    return false
+  }
+
+  if @known.get((position, player)) is some(wins) { return wins }
+
+  // The mover looks for one move that goes their way.
+  wanted = position.mover() == player
+  var wins = not wanted
+  moves = position.legal_moves(@day)
+  for at, move in moves {
+    invariant @day == old @day and wins != wanted
+    invariant every tried in moves[..at] { wins_after(@day, position, tried, player) != wanted }
+
+    next = position.after_if_legal(@day, move) else panic("a listed move is legal")
+    if @can_force_win(next, player) == wanted {
+      proof one_move_settles(@day, position, player, move)
+      wins = wanted
+      break
+    }
+  }
+
+  proof if wins != wanted { all_moves_settle(@day, position, player) }
+  @known[(position, player)] = wins
+  wins
+}
+
+// Returns how the match ends if neither rover makes a mistake.
+pub fn Solver.verdict(edit self, position: Position) -> Ending {
+  claim every player: Player {
+    (result == :won(player)) == forces_win(@day, position, player)
+  }
+
+  claim @day == old @day
+
+  proof one_winner(@day, position)
+  if @can_force_win(position, :pip) { return :won(:pip) }
+  if @can_force_win(position, :mo) { :won(:mo) } else { :draw }
+}
+
+fn turns_left(position: Position, player: Player) -> Int {
+  turns = sunset - position.turns_played
+  if position.mover() == player { (turns + 1) / 2 } else { turns / 2 }
+}
+
+// One move settles a forced win if it goes the mover's way.
+proof fn one_move_settles(day: Day, position: Position, player: Player, move: Move) {
+  require is_legal(day, position, move)
+  require wins_after(day, position, move, player) == (position.mover() == player)
+  claim forces_win(day, position, player) == (position.mover() == player)
+}
+
+// If no move goes the mover's way, that settles it too.
+proof fn all_moves_settle(day: Day, position: Position, player: Player) {
+  require not position.is_over()
+  require every move: Move {
+    if is_legal(day, position, move) {
+      wins_after(day, position, move, player) != (position.mover() == player)
+    }
+  }
+
+  claim forces_win(day, position, player) != (position.mover() == player)
+
+  prove every move: Move {
+    if position.after_if_legal(day, move) is some(next) {
+      is_legal(day, position, move) and next.turns_played == position.turns_played + 1
+    }
+  }
+}
+
+// A rover sheds at most one lump a turn, which lets the search stop early.
+proof fn too_dusty_to_win(day: Day, position: Position, player: Player) {
+  require position.rover(player).dust > turns_left(position, player)
+  claim not forces_win(day, position, player)
+  decreases sunset - position.turns_played
+
+  if position.is_over() { return }
+  prove every move: Move { not wins_after(day, position, move, player) } by {
+    if position.after_if_legal(day, move) is some(next) { too_dusty_to_win(day, next, player) }
+  }
+
+  if position.mover() == player {
+    all_moves_settle(day, position, player)
+  } else {
+    one_move_settles(day, position, player, :park)
+  }
+}
+
+// The solver can't promise a win to both rovers.
+pub proof fn one_winner(day: Day, position: Position) {
+  claim not (forces_win(day, position, :pip) and forces_win(day, position, :mo))
+  decreases sunset - position.turns_played
+
+  if position.is_over() { return }
+  mover = position.mover()
+  if forces_win(day, position, mover.rival()) {
+    prove every move: Move {
+      if is_legal(day, position, move) { not wins_after(day, position, move, mover) }
+    } by {
+      if position.after_if_legal(day, move) is some(next) { one_winner(day, next) }
+      if not wins_after(day, position, move, mover.rival()) {
+        one_move_settles(day, position, mover.rival(), move)
+      }
+    }
+
+    all_moves_settle(day, position, mover)
+  }
+}
