@@ -1,0 +1,70 @@
+// The computer's rovers.
+import random
+import ./duel { Duel }
+import ./rules { Day, Move, Position }
+import ./solver { Solver }
+
+// `foresight` is how many turns the rover looks ahead, counting its rival's. A perfect rover asks
+// the solver first, and uses its foresight only to choose among the best moves.
+pub table Skill | foresight: Int {
+  dozy          | 1
+  canny         | 3
+  perfect       | 3
+}
+
+// Plays the rest of the match. The generator chooses among moves that look equally good.
+pub fn finish(edit duel: Duel, pip: Skill, mo: Skill, edit rng: random.Rng) {
+  claim duel.now().is_over()
+
+  var solver = Solver(duel.day)
+  while not duel.now().is_over() {
+    skill = if duel.now().mover() == :pip { pip } else { mo }
+    duel.play(choose(edit solver, duel.now(), skill, edit rng)) catch _ {
+      panic("the computer only chooses legal moves")
+    }
+  }
+}
+
+fn choose(edit solver: Solver, position: Position, skill: Skill, edit rng: random.Rng) -> Move {
+  require not position.is_over()
+
+  day = solver.day
+  moves = if skill == :perfect {
+    best_moves(edit solver, position)
+  } else {
+    position.legal_moves(day)
+  }
+
+  rng.choice(most_tempting(day, position, moves, skill)) else panic("a rover can always park")
+}
+
+// Returns the moves that give away nothing.
+pub fn best_moves(edit solver: Solver, position: Position) -> List<Move> {
+  verdict = solver.verdict(position)
+  day = solver.day
+  position.legal_moves(day).filter(move => solver.verdict(position.after(day, move)) == verdict)
+}
+
+// Returns those of the moves that look best with this skill's foresight.
+pub fn most_tempting(day: Day, position: Position, moves: [Move], skill: Skill) -> List<Move> {
+  scored = moves.map(move => (move, -promise(day, position.after(day, move), skill.foresight - 1)))
+  top = scored.map(((_, score)) => score).max()
+  scored.filter_map(((move, score)) => if score == top { move } else { none })
+}
+
+// This is more than any lead in dust.
+const winning_promise = 100
+
+// Returns how much cleaner than its rival the mover can expect to be, some turns from now.
+fn promise(day: Day, position: Position, turns: Int) -> Int {
+  mover = position.mover()
+
+  // Only the rover that has just moved can have won, and sooner is better.
+  if position.ending() is some(:won(_)) { return -winning_promise - turns }
+  if turns == 0 or position.is_over() {
+    return position.rover(mover.rival()).dust - position.rover(mover).dust
+  }
+
+  position.legal_moves(day).map(move => -promise(day, position.after(day, move), turns - 1)).max()
+    else panic("a rover can always park")
+}
