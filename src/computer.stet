@@ -29,20 +29,9 @@ fn choose(edit solver: Solver, position: Position, skill: Skill, edit rng: rando
   require not position.is_over()
 
   day = solver.day
-  moves = if skill == :perfect {
-    best_moves(edit solver, position)
-  } else {
-    position.legal_moves(day)
-  }
+  moves = if skill == :perfect { solver.best_moves(position) } else { position.legal_moves(day) }
 
   rng.choice(most_tempting(day, position, moves, skill)) else panic("a rover can always park")
-}
-
-// Returns the moves that give away nothing.
-pub fn best_moves(edit solver: Solver, position: Position) -> List<Move> {
-  verdict = solver.verdict(position)
-  day = solver.day
-  position.legal_moves(day).filter(move => solver.verdict(position.after(day, move)) == verdict)
 }
 
 // Returns those of the moves that look best with this skill's foresight.

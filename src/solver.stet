@@ -84,6 +84,19 @@ pub fn Solver.verdict(edit self, position: Position) -> Ending {
   if @can_force_win(position, :mo) { :won(:mo) } else { :draw }
 }
 
+// Returns the moves that give nothing away.
+pub fn Solver.best_moves(edit self, position: Position) -> List<Move> {
+  claim @day == old @day
+
+  verdict = @verdict(position)
+  var best = List<Move>()
+  for move in position.legal_moves(@day) {
+    if @verdict(position.after(@day, move)) == verdict { best.push(move) }
+  }
+
+  best
+}
+
 fn turns_left(position: Position, player: Player) -> Int {
   turns = sunset - position.turns_played
   if position.mover() == player { (turns + 1) / 2 } else { turns / 2 }
