@@ -11,7 +11,7 @@ pub type Duel {
   // The record is of legal moves, and of what the rules say that they did.
   claim every i in 0..@moves.size {
     is_legal(@day, @positions[i], @moves[i])
-      and @positions[i + 1] == @positions[i].after(@day, @moves[i])
+      and @positions[i].after_if_legal(@day, @moves[i]) == @positions[i + 1]
   }
   // No match goes on past sunset.
   claim @moves.size <= @positions[@moves.size].turns_played <= sunset
@@ -26,6 +26,6 @@ pub fn Duel.play(edit self, move: Move) {
   claim @moves == if succeeds { old @moves + [move] } else { old @moves }
 
   if @now().refusal(@day, move) is some(refusal) { fail refusal }
-  @positions.push(@now().after(@day, move))
+  @positions.push(@now().after_if_legal(@day, move) else panic("the move wasn't refused"))
   @moves.push(move)
 }

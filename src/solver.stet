@@ -84,14 +84,25 @@ pub fn Solver.verdict(edit self, position: Position) -> Ending {
   if @can_force_win(position, :mo) { :won(:mo) } else { :draw }
 }
 
-// Returns the moves that give nothing away.
+// Whether the move is legal, and neither throws away a forced win nor hands the rival one.
+pub spec fn gives_nothing_away(day: Day, position: Position, move: Move) -> Bool {
+  is_legal(day, position, move) and every player: Player {
+    wins_after(day, position, move, player) == forces_win(day, position, player)
+  }
+}
+
 pub fn Solver.best_moves(edit self, position: Position) -> List<Move> {
+  claim every move in result { gives_nothing_away(@day, position, move) }
   claim @day == old @day
 
   verdict = @verdict(position)
   var best = List<Move>()
   for move in position.legal_moves(@day) {
-    if @verdict(position.after(@day, move)) == verdict { best.push(move) }
+    invariant @day == old @day
+    invariant every kept in best { gives_nothing_away(@day, position, kept) }
+
+    next = position.after_if_legal(@day, move) else panic("a listed move is legal")
+    if @verdict(next) == verdict { best.push(move) }
   }
 
   best
@@ -103,7 +114,7 @@ fn turns_left(position: Position, player: Player) -> Int {
 }
 
 // One move settles a forced win if it goes the mover's way.
-proof fn one_move_settles(day: Day, position: Position, player: Player, move: Move) {
+pub proof fn one_move_settles(day: Day, position: Position, player: Player, move: Move) {
   require is_legal(day, position, move)
   require wins_after(day, position, move, player) == (position.mover() == player)
   claim forces_win(day, position, player) == (position.mover() == player)
