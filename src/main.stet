@@ -1,47 +1,89 @@
-// program [FILE]
-//
-// Reads the named file, or standard input if there's none, passes the bytes to the rules module,
-// and writes the result to standard output.
+// The command line. Nothing else in the program reads or writes anything.
 import cli
 import io
+import random
 import system
-import ./echo
+import ./commentary
+import ./computer { Skill }
+import ./crater { Site }
+import ./deal
+import ./duel { Duel }
+import ./notation
 
-// Reads a file, and writes the result.
-data Options { file: cli.File? }
-
-Options is cli.Cli { file as "FILE" }
-
-// The ways that a run can fail. Each one holds the message for the user.
-type Failure = read_failed(Text) | write_failed(Text)
-
-// This keeps the whole input in memory. If it may be large, use the reader's `each_line` instead.
-fn read_input(file: cli.File?) -> List<u8> {
-  reader = if file is some(named) { io.reader(named.path()) } else { io.stdin() }
-  reader.read_all()
+// A duel between two dusty rovers, drawn as a plasticine comic. A move is "park", or a direction
+// and a distance, such as n1 or e2. Pip moves first.
+data Options {
+  seed: u64 = 1,  // chooses the day, and the computer's moves
+  crater: Site?,  // where to play, if not where the seed says
+  command: Command,
 }
 
-// If you add commands that change saved data, have them all save through one function, and check
-// your rules about that data there (`stet doc PROVE-MORE.change`).
+type Command =
+  | play(moves: List<Text>)          // draw a match of these moves
+  | watch(moves: List<Text>, Watch)  // let the computer play a match, after any moves given
+  | solve(moves: List<Text>)         // say who can force a win after these moves
+
+data Watch {
+  pip: Skill = :canny,  // how well Pip plays
+  mo: Skill = :canny,   // how well Mo plays
+}
+
+Options is cli.Cli {
+  seed as "-s --seed", crater as "--crater", command as "COMMAND"
+}
+
+Watch is cli.Cli { pip as "--pip", mo as "--mo" }
+
+// Each use of the seed has its own stream, so that changing one leaves the others alone.
+type Stream = site | day | players
+
+fn generator(seed: u64, stream: Stream) -> random.Rng { random.stream(seed, Int(stream)) }
+
+fn Options.site(self) -> Site {
+  var rng = generator(@seed, :site)
+  @crater else Site.all[rng.below(Site.all.size)]
+}
+
+type BadMove { turn: Int, word: Text, reason: Text }
+
+// Deals the day, and plays the supplied moves on it.
+fn Options.replay(self, words: [Text]) -> Duel {
+  var rng = generator(@seed, :day)
+  var duel = deal.fair_start(@site(), edit rng)
+  for at, word in words {
+    move = notation.read(word) else fail BadMove {
+      turn: at + 1,
+      word,
+      reason: "a move is park, or n, e, s or w and a distance from 1 to 6",
+    }
+
+    duel.play(move) catch refusal { fail BadMove { turn: at + 1, word, reason: refusal.reason } }
+  }
+
+  duel
+}
+
 fn run(options: Options) {
-  input = read_input(options.file) catch e { fail Failure.read_failed("{e}") }
-  output = echo.process(input)
-  io.with_stdout(printer => printer(output)) catch e {
-    fail Failure.write_failed("the output is incomplete: {e.text()}")
+  match options.command {
+    :play(moves) => io.write_stdout(commentary.story(options.replay(moves)))
+    :watch(moves, watch) => {
+      var duel = options.replay(moves), rng = generator(options.seed, :players)
+      computer.finish(edit duel, watch.pip, watch.mo, edit rng)
+      io.write_stdout(commentary.story(duel))
+    }
+    :solve(moves) => io.write_stdout(commentary.analysis(options.replay(moves)))
   }
 }
 
-// Prints the message on standard error, with any control characters escaped, and returns the code.
-fn report_error(exit_code: u8, message: Str) -> u8 {
-  io.report(exit_code, "program: {system.unquoted_line(message)}")
-}
-
 fn main() -> u8 {
-  options = cli.read<Options>("program") catch e { return cli.report(e) }
-  run(options) catch failure {
-    return match failure {
-      :read_failed(message) => report_error(2, message)
-      :write_failed(message) => report_error(3, message)
+  options = cli.read<Options>("eat-my-dust") catch e { return cli.report(e) }
+  run(options) catch e {
+    return match e {
+      BadMove(bad) => io.report(
+        1,
+        "eat-my-dust: turn {bad.turn}: can't play {bad.word}: {system.unquoted_line(bad.reason)}",
+      )
+      io.Error(reason) => io.report(3, "eat-my-dust: {reason}")
     }
   }
 

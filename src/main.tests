@@ -1,81 +1,61 @@
-// These tests run the real main on a simulated machine. Add your spec's examples here.
-import tasks
-import server/scenarios { CommandResult, check_concurrent, run_command, start_command }
+// These tests run the real main on a simulated machine.
+import server/scenarios { CommandResult, run_command }
 
-// Runs a test's commands on a machine that starts with these files.
-fn with_tool(scene: fn()) {
-  scenarios.run(main, autostart: false, files: [("in", "a\nb\n")], scene)
-}
+fn with_tool(scene: fn()) { scenarios.run(main, autostart: false, scene) }
 
-// Commands that may run at the same time on the same files. List every command that writes, and one
-// that reads. The test pauses one command at each of its file operations in turn, and runs the
-// other meanwhile. If two runs never share a file, delete this table and its test.
-table Concurrent | arguments: Str {
-  read           | "in"
-}
+const first_match = "e1 park s2 e1 park s1 park park park park park"
 
-test "two commands at once act as if one ran after the other" (
-  first: Concurrent,
-  second: Concurrent,
-) with scenarios {
-  // `busy` lists the messages with which a command refuses to run beside another on purpose.
-  with_tool(() => check_concurrent(first.arguments, second.arguments, busy: ["it's busy"]))
-}
-
-// A test like this one suits a command that writes files. It tries a kill, a power loss and a
-// failing disk at each of the command's file operations, and then runs the command again. `reads`
-// are commands that print the state. Without them, it compares the files.
-//
-//   test "whatever fails, the state is the old one or the new one" with scenarios {
-//     with_tool(() => check_all_or_nothing("append in c", reads: ["show c"]))
-//   }
-
-// The generated input uses only a few words, so that the same word often appears more than once.
-table Word | text: Str {
-  a        | "a"
-  b        | "b"
-  blank    | ""
-}
-
-// Replace this with a model of your spec: work out the answer in a slow and obvious way, and
-// compare the whole output.
-test "matches a simple model" (words: List<Word>, ends_with_newline: Bool) with scenarios {
-  var input = words.map(word => word.text).join("\n")
-  if ends_with_newline { input += "\n" }
-  expected = input  // Compute this from `words`, as the spec describes.
+test "a watched match can be replayed from its moves" with scenarios {
   with_tool(() => {
-    expect run_command("", input: input) == CommandResult { stdout: expected }
+    watched = run_command("watch")
+    expect watched.exit_code == 0 and watched.stdout.contains("Moves: {first_match}\n")
+    expect watched.stdout.contains("Mo threw it away on turn 2, with park.\n")
+    expect run_command("play {first_match}") == watched
   })
 }
 
-// Changes one byte of a valid input, or truncates the input there. A loop that stops making
-// progress runs into the limits and fails this test.
-test "damaged input doesn't hang the program" (position: u16, new_byte: u8?) {
-  var input = copy "a\nb\n".bytes  // Use an input that has every part of your format in it.
-  index = Int(position) % input.size
-  if new_byte is some(byte) { input[index] = byte } else { input.truncate(index) }
-  _ = tasks.isolated(
-    limits: tasks.Limits { cpu: :total(1s), memory: 1 << 28 },
-    () => echo.process(input).size,
-  )
-}
-
-// Write one line for each case. Keep long output in a file:
-// `const expected: [u8] = embed "../test/a.out"`.
-test "the spec's examples, and each exit code" with scenarios {
+test "the options choose the day and the players" with scenarios {
   with_tool(() => {
-    expect run_command("in") == CommandResult { stdout: "a\nb\n" }
-    expect run_command("x")
-      == CommandResult { exit_code: 2, stderr: "program: \"x\": no such file or folder\n" }
-    expect run_command("--help").stdout.contains("usage")
+    expect run_command("play --seed 2").stdout != run_command("play").stdout
+    expect run_command("play --crater boot") == run_command("play")
+    expect run_command("play --crater bowl").stdout != run_command("play").stdout
+    expect run_command("watch --pip perfect --mo perfect").stdout.contains("It's a draw.")
+    expect run_command("watch park --mo perfect").stdout.contains("Pip threw it away on turn 1")
   })
 }
 
-// To choose another code, print with `io.write_stdout`.
-test "a reader that goes away ends the tool with 141" with scenarios {
+test "solve rates the moves from where the supplied ones stop" with scenarios {
   with_tool(() => {
-    process = start_command("in")
-    process.close_output()
-    expect process.wait_for_exit(1m) == 141
+    expect run_command("solve").stdout.contains("It's Pip's turn. With best play it's a draw.\n")
+    expect run_command("solve park").stdout.ends_with("""
+      It's Mo's turn. With best play it's a forced win for Mo.
+        park  a forced win for Mo
+        e1    a draw
+        w1    a forced win for Mo
+        w2    a forced win for Mo
+
+      """)
+    expect run_command("solve {first_match}").stdout.contains("The escape was w1")
+  })
+}
+
+table BadRun | arguments: Str                     | message: Str {
+  unknown    | "play park zz"                     | "turn 2: can't play zz: a move is park, or n, e, s or w and a distance from 1 to 6"
+  too_far    | "watch e3"                         | "turn 1: can't play e3: the rover has too few clean panels to drive that far"
+  rock       | "solve s1"                         | "turn 1: can't play s1: a rock is in the way"
+  too_late   | "play e1 p s2 e1 p s1 p p p p p p" | "turn 12: can't play p: the match is over"
+}
+
+test "a bad move is refused, with its turn and the reason" with scenarios {
+  bad = each(BadRun.all)
+  with_tool(() => {
+    expect run_command(bad.arguments)
+      == CommandResult { exit_code: 1, stderr: "eat-my-dust: {bad.message}\n" }
+  })
+}
+
+test "a bad option is refused" with scenarios {
+  with_tool(() => {
+    expect run_command(each("", "dance", "play --seed -1", "watch --mo lucky")).exit_code == 2
   })
 }
