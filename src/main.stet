@@ -3,6 +3,7 @@ import cli
 import io
 import random
 import system
+import ./comic
 import ./commentary
 import ./computer { Skill }
 import ./crater { Site }
@@ -19,11 +20,16 @@ data Options {
 }
 
 type Command =
-  | play(moves: List<Text>)          // draw a match of these moves
+  | play(moves: List<Text>, Play)    // draw a match of these moves
   | watch(moves: List<Text>, Watch)  // let the computer play a match, after any moves given
   | solve(moves: List<Text>)         // say who can force a win after these moves
 
+data Play {
+  out: cli.File?,  // save the comic here and print the story, instead of printing the comic
+}
+
 data Watch {
+  out: cli.File?,       // save the comic here and print the story, instead of printing the comic
   pip: Skill = :canny,  // how well Pip plays
   mo: Skill = :canny,   // how well Mo plays
 }
@@ -32,7 +38,8 @@ Options is cli.Cli {
   seed as "-s --seed", crater as "--crater", command as "COMMAND"
 }
 
-Watch is cli.Cli { pip as "--pip", mo as "--mo" }
+Play is cli.Cli { out as "-o --out" }
+Watch is cli.Cli { out as "-o --out", pip as "--pip", mo as "--mo" }
 
 // Each use of the seed has its own stream, so that changing one leaves the others alone.
 type Stream = site | day | players
@@ -63,13 +70,20 @@ fn Options.replay(self, words: [Text]) -> Duel {
   duel
 }
 
+fn publish(duel: Duel, out: cli.File?) {
+  svg = comic.draw(duel)
+  file = out else return io.write_stdout(svg)
+  io.save_or_print(file.path(), add => add(svg))
+  io.write_stdout(commentary.story(duel))
+}
+
 fn run(options: Options) {
   match options.command {
-    :play(moves) => io.write_stdout(commentary.story(options.replay(moves)))
+    :play(moves, play) => publish(options.replay(moves), play.out)
     :watch(moves, watch) => {
       var duel = options.replay(moves), rng = generator(options.seed, :players)
       computer.finish(edit duel, watch.pip, watch.mo, edit rng)
-      io.write_stdout(commentary.story(duel))
+      publish(duel, watch.out)
     }
     :solve(moves) => io.write_stdout(commentary.analysis(options.replay(moves)))
   }

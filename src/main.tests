@@ -1,26 +1,51 @@
 // These tests run the real main on a simulated machine.
-import server/scenarios { CommandResult, run_command }
+import server/scenarios { CommandResult, read_file, run_command }
 
 fn with_tool(scene: fn()) { scenarios.run(main, autostart: false, scene) }
+
+// Runs a command that saves its comic, and returns the story that it prints.
+fn story(arguments: Str) -> Text {
+  result = run_command("{arguments} -o comic.svg")
+  expect result.exit_code == 0 and result.stderr == ""
+  result.stdout
+}
 
 const first_match = "e1 park s2 e1 park s1 park park park park park"
 
 test "a watched match can be replayed from its moves" with scenarios {
   with_tool(() => {
-    watched = run_command("watch")
-    expect watched.exit_code == 0 and watched.stdout.contains("Moves: {first_match}\n")
-    expect watched.stdout.contains("Mo threw it away on turn 2, with park.\n")
-    expect run_command("play {first_match}") == watched
+    watched = story("watch")
+    expect watched.contains("Moves: {first_match}\n")
+    expect watched.contains("Mo threw it away on turn 2, with park.\n")
+    expect story("play {first_match}") == watched
+    expect run_command("play {first_match}") == run_command("watch")
+  })
+}
+
+test "the comic is printed, unless it's saved" with scenarios {
+  with_tool(() => {
+    printed = run_command("play park").stdout
+    expect printed.starts_with("<svg ") and printed.ends_with("</svg>\n")
+    expect story("play park").contains("To be continued.")
+    expect read_file("comic.svg") == printed
+  })
+}
+
+test "a comic that can't be saved is reported, and a bad move saves nothing" with scenarios {
+  with_tool(() => {
+    unsaved = run_command("play -o missing/comic.svg")
+    expect unsaved.exit_code == 3 and unsaved.stdout == "" and unsaved.stderr.contains("missing")
+    expect run_command("play zz -o comic.svg").exit_code == 1 and read_file("comic.svg") is none
   })
 }
 
 test "the options choose the day and the players" with scenarios {
   with_tool(() => {
-    expect run_command("play --seed 2").stdout != run_command("play").stdout
-    expect run_command("play --crater boot") == run_command("play")
-    expect run_command("play --crater bowl").stdout != run_command("play").stdout
-    expect run_command("watch --pip perfect --mo perfect").stdout.contains("It's a draw.")
-    expect run_command("watch park --mo perfect").stdout.contains("Pip threw it away on turn 1")
+    expect story("play --seed 2") != story("play")
+    expect story("play --crater boot") == story("play")
+    expect story("play --crater bowl") != story("play")
+    expect story("watch --pip perfect --mo perfect").contains("It's a draw.")
+    expect story("watch park --mo perfect").contains("Pip threw it away on turn 1")
   })
 }
 

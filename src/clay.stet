@@ -1,0 +1,124 @@
+// Places the plasticine props, which are modeled in props.svg.
+import markup
+import ./crater { Crater, Square, squares }
+import ./rules { Dust, Player, Position, TurnCount, panel_count, sunset }
+
+pub const props: Html = embed "props.svg"
+
+// The size of a panel's picture.
+pub const scene_width = 440
+pub const scene_height = 404
+
+pub data Point { x: Int, y: Int }
+
+pub fn Point.moved(self, dx: Int, dy: Int) -> Point { Point { x: @x + dx, y: @y + dy } }
+
+// The crater is seen from the south and above, so its squares look wider than they're deep.
+const square_width = 70
+const square_depth = 60
+
+pub fn center(square: Square) -> Point {
+  Point { x: 80 + square.x * square_width, y: 152 + square.y * square_depth }
+}
+
+// The sky and the plain, at the time of day when this many turns have been played.
+pub fn landscape(time: TurnCount, width: Int, horizon: Int) -> Html {
+  day_gone = F64(time) / F64(sunset)
+  sun_x = 40 + (width - 80) * time / sunset
+  sun_y = horizon
+    - 22
+    - (horizon - 44) * 4 * time * (sunset - time) / (sunset * sunset)
+    + 18 * time / sunset
+  """
+    <rect width="{width}" height="{horizon + 20}" fill="url(#noon)"/>
+    <rect width="{width}" height="{horizon + 20}" fill="url(#dusk)" opacity="{day_gone.powi(3).to_fixed(2)}"/>
+    <use href="#sun" x="{sun_x}" y="{sun_y}"/>
+    <path class="slab" fill="#c98462" d="M-20 {horizon + 40}v-46q50-26 100-6t110-2t120 0t130-6t140 4t130-2t150 2t140-4t160 4t220 0v56z"/>
+    <rect class="slab" x="-20" y="{horizon + 8}" width="{width + 40}" height="{scene_height - horizon + 20}" fill="#a9573d"/>
+
+    """
+}
+
+// The rim and the floor. A page defines this once, as #crater, for all of its panels.
+pub fn crater_model(crater: Crater) -> Html {
+  inside = squares.filter(square => crater.at(square) != :rim)
+  tiles = inside.map(square => tile(square))
+  """
+    <g id="crater">
+    <g class="slab" fill="#d38a5c">{inside.map(square => pad(center(square), 28))}</g>
+    <g fill="#8a4630">{inside.map(square => pad(center(square).moved(0, -4), 8))}</g>
+    <g fill="#d9ae80">{inside.map(square => pad(center(square).moved(0, 1), 4))}</g>
+    {tiles}</g>
+
+    """
+}
+
+// A square's outline, pressed outward by a margin.
+fn pad(at: Point, margin: Int) -> Html {
+  "<rect x='{at.x - square_width / 2 - margin}' y='{at.y - square_depth / 2 - margin}' width='{square_width + 2 * margin}' height='{square_depth + 2 * margin}' rx='{14 + margin}'/>"
+}
+
+fn tile(square: Square) -> Html {
+  at = center(square)
+  print = at.moved(square.index() * 13 % 30 - 15, square.index() * 7 % 12 - 6)
+  """
+    <use href="#tile" x="{at.x}" y="{at.y}"/>
+    <use href="#thumbprint" opacity=".5" transform="translate({print.x} {print.y}) rotate({square.index() * 77}) scale(1.5)"/>
+    <text x="{at.x - 27}" y="{at.y + 21}" font-size="9" fill="#a37a50">{square.label()}</text>
+
+    """
+}
+
+// The rocks, fallen dust and rovers, from the back of the crater to the front.
+pub fn pieces(crater: Crater, position: Position) -> Html {
+  var placed = List<Html>()
+  for square in squares {
+    at = center(square)
+    if crater.at(square) == :rock { placed.push("<use href='#rock' x='{at.x}' y='{at.y}'/>") }
+    placed.push(heap(at.moved(0, -9), position.fallen_on(square)))
+    for player in Player.all {
+      if position.rover(player).square == square {
+        placed.push(rover(player, position.rover(player).dust, at.moved(0, 19)))
+      }
+    }
+  }
+
+  "{placed}\n"
+}
+
+// Where each lump of a heap goes.
+const heap_spots = [(0, 5), (-15, 8), (15, 8), (-8, -3), (8, -3), (0, -12), (-21, -3), (21, -3)]
+
+fn heap(at: Point, lumps: Dust) -> Html {
+  "{heap_spots[..lumps].map(((dx, dy)) => lump(at.moved(dx, dy), 1.2))}"
+}
+
+fn lump(at: Point, scale: F64) -> Html {
+  "<use href='#lump' transform='translate({at.x} {at.y}) scale({scale})'/>"
+}
+
+// Where each lump on a rover goes. The first six are its panels, and the others are on its head.
+const dust_spots = [
+  (-19, -36),
+  (19, -36),
+  (0, -36),
+  (-19, -26),
+  (19, -26),
+  (0, -26),
+  (-7, -75),
+  (7, -77),
+]
+
+// `at` is the ground between its wheels.
+fn rover(player: Player, dust: Dust, at: Point) -> Html {
+  var deck = List<Html>()
+  for (x, y) in dust_spots[..panel_count] {
+    deck.push("<use href='#solar-panel' x='{x}' y='{y}'/>")
+  }
+
+  lumps = dust_spots[..dust].map(((x, y)) => lump(Point { x, y: y - 1 }, 0.9))
+  """
+    <g class="{player}" transform="translate({at.x} {at.y})"><use href="#chassis"/>{deck}
+    <g transform="translate(0 -60)"><use href="#head-{player}"/><use href="#face-calm"/></g>{lumps}</g>
+    """
+}
