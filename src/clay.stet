@@ -1,6 +1,6 @@
 // Places the plasticine props, which are modeled in props.svg.
 import markup
-import ./crater { Crater, Square, squares }
+import ./crater { Crater, Direction, Square, squares }
 import ./rules { Dust, Player, Position, TurnCount, panel_count, sunset }
 
 pub const props: Html = embed "props.svg"
@@ -19,6 +19,14 @@ const square_depth = 60
 
 pub fn center(square: Square) -> Point {
   Point { x: 80 + square.x * square_width, y: 152 + square.y * square_depth }
+}
+
+// How far to rotate a prop that's modeled pointing east.
+pub table degrees(direction: Direction) -> Int {
+  :east  => 0
+  :south => 90
+  :west  => 180
+  :north => 270
 }
 
 // The sky and the plain, at the time of day when this many turns have been played.
@@ -69,16 +77,34 @@ fn tile(square: Square) -> Html {
     """
 }
 
+// Each mood has a face in props.svg.
+pub type Mood = calm | smug | glum | splatted
+pub data Moods { pip: Mood = :calm, mo: Mood = :calm }
+
+pub fn Moods.of(player: Player, own: Mood, rival: Mood) -> Moods {
+  if player == :pip { Moods { pip: own, mo: rival } } else { Moods { pip: rival, mo: own } }
+}
+
+fn Moods.mood(self, player: Player) -> Mood {
+  if player == :pip { @pip } else { @mo }
+}
+
+// Where things are on a square.
+pub fn ground(square: Square) -> Point { center(square).moved(0, -9) }
+pub fn wheels(square: Square) -> Point { center(square).moved(0, 19) }
+pub fn deck(square: Square) -> Point { wheels(square).moved(0, -32) }
+pub fn head(square: Square) -> Point { wheels(square).moved(0, -60) }
+
 // The rocks, fallen dust and rovers, from the back of the crater to the front.
-pub fn pieces(crater: Crater, position: Position) -> Html {
+pub fn pieces(crater: Crater, position: Position, moods: Moods) -> Html {
   var placed = List<Html>()
   for square in squares {
     at = center(square)
     if crater.at(square) == :rock { placed.push("<use href='#rock' x='{at.x}' y='{at.y}'/>") }
-    placed.push(heap(at.moved(0, -9), position.fallen_on(square)))
+    placed.push(heap(ground(square), position.fallen_on(square)))
     for player in Player.all {
       if position.rover(player).square == square {
-        placed.push(rover(player, position.rover(player).dust, at.moved(0, 19)))
+        placed.push(rover(player, position.rover(player).dust, moods.mood(player), wheels(square)))
       }
     }
   }
@@ -110,15 +136,16 @@ const dust_spots = [
 ]
 
 // `at` is the ground between its wheels.
-fn rover(player: Player, dust: Dust, at: Point) -> Html {
-  var deck = List<Html>()
+fn rover(player: Player, dust: Dust, mood: Mood, at: Point) -> Html {
+  var panels = List<Html>()
   for (x, y) in dust_spots[..panel_count] {
-    deck.push("<use href='#solar-panel' x='{x}' y='{y}'/>")
+    panels.push("<use href='#solar-panel' x='{x}' y='{y}'/>")
   }
 
-  lumps = dust_spots[..dust].map(((x, y)) => lump(Point { x, y: y - 1 }, 0.9))
+  unsplatted = if mood == :splatted { dust - 1 } else { dust }
+  lumps = dust_spots[..unsplatted].map(((x, y)) => lump(Point { x, y: y - 1 }, 0.9))
   """
-    <g class="{player}" transform="translate({at.x} {at.y})"><use href="#chassis"/>{deck}
-    <g transform="translate(0 -60)"><use href="#head-{player}"/><use href="#face-calm"/></g>{lumps}</g>
+    <g class="{player}" transform="translate({at.x} {at.y})"><use href="#chassis"/>{panels}
+    <g transform="translate(0 -60)"><use href="#head-{player}"/><use href="#face-{mood}"/></g>{lumps}</g>
     """
 }

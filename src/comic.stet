@@ -24,7 +24,7 @@ pub fn draw(duel: Duel) -> Text {
   ]
   for at, move in duel.moves {
     panels.push(Panel {
-      picture: scene.still(duel.day, duel.positions[at + 1]),
+      picture: scene.turn(duel.day, duel.positions[at], move),
       caption: commentary.turn(duel.day, duel.positions[at], move),
     })
   }

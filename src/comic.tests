@@ -11,7 +11,7 @@ fn panels_of(svg: Str) -> List<Str> {
 test "every panel shows both rovers and all of the dust" (site: Site, seed: u64) {
   for panel in panels_of(draw(random_duel(site, seed))) {
     expect panel.count("#head-pip") == 1 and panel.count("#head-mo") == 1
-    expect panel.count("#lump") == total_dust
+    expect panel.count("#lump") + panel.count("#face-splatted") == total_dust
   }
 }
 

@@ -6,9 +6,11 @@ text { font-family: 'Chalkboard SE', 'Comic Sans MS', 'Comic Neue', 'DejaVu Sans
 .slab { filter: url(#slab); }
 .line { fill: none; stroke-linecap: round; stroke-linejoin: round; }
 .ink { fill: none; stroke: #33222b; stroke-width: 1.7; stroke-linecap: round; }
+.noise { font-weight: bold; text-anchor: middle; fill: #ffe15a; stroke: #7a2a12; stroke-width: 5; stroke-linejoin: round; paint-order: stroke; }
 </style>
 <defs>
-<!-- Plasticine: dent the outline, then light the blurred shape as if it were a height map. -->
+<!-- Plasticine: dent the outline, then light the blurred shape as if it were a height map.
+     Rotate a shape inside its filter, or the light turns with it. -->
 <filter id="clay" x="-25%" y="-25%" width="150%" height="150%" color-interpolation-filters="sRGB">
   <feTurbulence type="fractalNoise" baseFrequency=".09" numOctaves="2" seed="4" result="noise"/>
   <feDisplacementMap in="SourceGraphic" in2="noise" scale="2.6" xChannelSelector="R" yChannelSelector="G"/>
@@ -85,4 +87,29 @@ text { font-family: 'Chalkboard SE', 'Comic Sans MS', 'Comic Neue', 'DejaVu Sans
   <g fill="#33222b"><circle cx="-6.5" cy="-2.5" r="2.6"/><circle cx="6.5" cy="-2.5" r="2.6"/></g>
   <path class="ink" d="M-3 8q3 1.5 6 0"/>
 </g>
+<g id="face-smug">
+  <use href="#eyes"/>
+  <g fill="#33222b"><circle cx="-6" cy="-1" r="2.6"/><circle cx="9" cy="-1" r="2.6"/></g>
+  <path d="M-14.5-3a7 7 0 0 1 14 0zM.5-3a7 7 0 0 1 14 0z" fill="currentColor"/>
+  <path class="ink" d="M-14-3h13M1-3h13M-5 7.5q7 4 12-2"/>
+</g>
+<g id="face-glum">
+  <use href="#eyes"/>
+  <g fill="#33222b"><circle cx="-7" cy="0" r="2.4"/><circle cx="7" cy="0" r="2.4"/></g>
+  <path d="M-15-2l13-5q-11-8-13 5zM15-2l-13-5q11-8 13 5z" fill="currentColor"/>
+  <path class="ink" d="M-14.5-2l12-5M14.5-2l-12-5M-5 10q5-5 10 0"/>
+</g>
+<!-- The splat is one of the rover's lumps. -->
+<g id="face-splatted">
+  <use href="#eyes"/>
+  <circle cx="-7.5" cy="-3" r="1.5" fill="#33222b"/><ellipse cx="-2" cy="9" rx="4" ry="3.5" fill="#33222b"/>
+  <g class="clay" fill="#ff7d14">
+    <path d="M2-12q-7-8-1-9q4 0 6 4q3-10 7-7q2 2 0 8q9-6 11-1q0 3-6 5q9 3 6 7q-2 2-7 0q4 11-1 12q-4 0-4-8q-3 6-7 3q-2-2 0-6q-9 1-8-4q1-3 4-4z"/>
+    <circle cx="30" cy="-21" r="3"/><circle cx="-8" cy="-25" r="2.5"/><circle cx="31" cy="2" r="2.5"/>
+  </g>
+</g>
+
+<!-- The breeze blows east. -->
+<path id="breeze" class="line" stroke="#fff" stroke-width="3.5" d="M-30 0h44q11 0 11-7q-1-7-8-5M-20 8h46q9 0 9 6q-1 6-7 4"/>
+<g id="puff" class="clay" fill="#f7b267"><circle cx="-11" cy="2" r="7"/><circle cx="-2" cy="-4" r="9"/><circle cx="9" cy="1" r="8"/><circle cy="5" r="7"/></g>
 </defs>

@@ -1,11 +1,151 @@
 // The picture in each panel of the comic.
 import markup
-import ./clay { scene_width }
-import ./rules { Day, Position }
+import ./clay { Mood, Moods, Point, scene_width }
+import ./commentary { Event }
+import ./crater { Direction, Square, squares }
+import ./rules { Day, Distance, Move, Position }
 
 const horizon = 72
 
 // The crater, with nothing happening in it.
 pub fn still(day: Day, position: Position) -> Html {
-  "{clay.landscape(position.turns_played, scene_width, horizon)}<use href='#crater'/>{clay.pieces(day.crater, position)}"
+  "{backdrop(position)}{clay.pieces(day.crater, position, Moods {})}"
+}
+
+fn backdrop(position: Position) -> Html {
+  "{clay.landscape(position.turns_played, scene_width, horizon)}<use href='#crater'/>"
+}
+
+// How the mover and its rival take an event, and what it sounds like.
+table reaction(event: Event) -> (Mood, Mood, Str) {
+  :sheltered => (:glum, :smug, "zzz")
+  :bounced   => (:splatted, :smug, "BOING!")
+  :hit       => (:smug, :splatted, "SPLAT!")
+  :fell      => (:smug, :glum, "plop")
+  :drove     => (:calm, :calm, "vroom")
+  :kicked_up => (:splatted, :smug, "FWUMP!")
+}
+
+// The crater just after a move, with the marks that the move left.
+pub fn turn(day: Day, before: Position, move: Move) -> Html {
+  after = before.after(day, move)
+  (own, rival, sound) = reaction(commentary.event(day, before, move))
+  pieces = clay.pieces(day.crater, after, Moods.of(before.mover(), own, rival))
+  marks = match move {
+    :park => gust_marks(day, before)
+    :drive(direction, distance) => drive_marks(before, direction, distance)
+  }
+
+  "{backdrop(after)}{marks.under}{pieces}{marks.over}{noise(sound, marks.loudest, after)}"
+}
+
+// What's drawn under the pieces and over them, and the square that the noise comes from.
+type Marks { under: Html, over: Html, loudest: Square }
+
+fn gust_marks(day: Day, before: Position) -> Marks {
+  wind = before.gust(day).toward
+  from = before.rover(before.mover()).square
+  target = before.rover(before.mover().rival()).square
+  under = breezes(wind, from)
+  match before.flight(day) {
+    :sheltered => Marks { under, over: "", loudest: from }
+    :bounced => Marks { under, over: rebound(from, wind), loudest: from }
+    :hit => Marks { under, over: lob(clay.deck(from), clay.head(target)), loudest: target }
+    :fell(square) => Marks {
+      under,
+      over: lob(clay.deck(from), clay.ground(square)),
+      loudest: square,
+    }
+  }
+}
+
+// Draws the wind on its way to a square, and passing on either side.
+fn breezes(wind: Direction, square: Square) -> Html {
+  spots = [(-58, 0), (-22, -56), (-10, 58)].map(((along, across)) => {
+    clay.center(square)
+      .moved(wind.dx * along + wind.dy * across, wind.dy * along + wind.dx * across)
+  })
+
+  "<g class='clay'>{spots.map(at => breeze(at, wind))}</g>"
+}
+
+fn breeze(at: Point, wind: Direction) -> Html {
+  "<use href='#breeze' transform='translate({at.x} {at.y}) rotate({clay.degrees(wind)}) scale(.8)'/>"
+}
+
+// A lump's flight. One that goes north or south bows sideways, so that it doesn't hide the rovers.
+fn lob(from: Point, to: Point) -> Html {
+  middle = Point { x: (from.x + to.x) / 2, y: (from.y + to.y) / 2 }
+  bow = if from.x < scene_width / 2 { 85 } else { -85 }
+  bend = if from.x == to.x { middle.moved(bow, -15) } else { middle.moved(0, -80) }
+  trail(from, bend, bend, to)
+}
+
+fn rebound(square: Square, wind: Direction) -> Html {
+  wall = clay.deck(square).moved(wind.dx * 75, wind.dy * 85 - 14)
+  (dx, dy) = (wind.dy.abs() * 55, wind.dx.abs() * 40)
+  trail(clay.deck(square), wall.moved(dx, dy), wall.moved(-dx, -dy), clay.head(square))
+}
+
+// A row of ever larger crumbs, along a cubic Bézier curve.
+fn trail(a: Point, b: Point, c: Point, d: Point) -> Html {
+  steps = 11
+  var crumbs = List<Html>()
+  for t in 2..steps {
+    u = steps - t
+    x = (u * u * u * a.x + 3 * u * u * t * b.x + 3 * u * t * t * c.x + t * t * t * d.x)
+      / steps.pow(3)
+    y = (u * u * u * a.y + 3 * u * u * t * b.y + 3 * u * t * t * c.y + t * t * t * d.y)
+      / steps.pow(3)
+    crumbs.push("<circle cx='{x}' cy='{y}' r='{(1.6 + 0.36 * F64(t)).to_fixed(1)}'/>")
+  }
+
+  "<g fill='#ff8a24' stroke='#fff4dc' stroke-width='1.3'>{crumbs}</g>"
+}
+
+// Tire tracks, and a puff wherever dust was lying.
+fn drive_marks(before: Position, direction: Direction, distance: Distance) -> Marks {
+  from = before.rover(before.mover()).square
+  path =
+    List.filled_by(distance, i => from.toward(direction, i + 1) else panic("the drive is legal"))
+  start = clay.center(from)
+  end = clay.center(path[distance - 1])
+  length = (end.x - start.x).abs() + (end.y - start.y).abs()
+  var puffs = List<Html>()
+  for square in path {
+    at = clay.center(square)
+    if before.fallen_on(square) > 0 {
+      puffs.push(
+        "<use href='#puff' x='{at.x - 27}' y='{at.y + 16}'/><use href='#puff' x='{at.x + 27}' y='{at.y + 12}'/>"
+      )
+    }
+  }
+
+  under: Html = """
+    <path transform="translate({start.x} {start.y}) rotate({clay.degrees(direction)})" d="M-20-15H{length}M-20 15H{length}" stroke="#9c6a3f" stroke-width="9" stroke-dasharray="4 4"/>
+    <g class="clay {before.mover()}"><path class="line" transform="translate({start.x} {start.y}) rotate({clay.degrees(direction)})" d="M-16 0H{length - 52}m-9-9l10 9l-10 9" stroke="currentColor" stroke-width="7"/></g>
+    """
+  Marks { under, over: "{puffs}", loudest: path[distance - 1] }
+}
+
+// Writes a noise next to its square, wherever that's farthest from covering a rover or a lump.
+fn noise(sound: Str, square: Square, position: Position) -> Html {
+  var busy = squares.filter(dusty => position.fallen_on(dusty) > 0).map(dusty => clay.ground(dusty))
+  busy.extend([clay.deck(position.pip.square), clay.deck(position.mo.square)])
+  spots = [(0, 50), (76, -22), (-76, -22), (70, 40), (-70, 40), (0, -88)]
+    .map(((dx, dy)) => clay.center(square).moved(dx, dy))
+    .filter(at => 50 <= at.x <= scene_width - 50)
+  at = spots.max_by(spot => clearance(spot, busy)) else panic("there's always room below a square")
+  size = if sound.ends_with("!") { 23 } else { 17 }
+  "<text class='noise' font-size='{size}' transform='translate({at.x} {at.y}) rotate(-7)'>{sound}</text>"
+}
+
+// The distance from a word to the nearest busy point, as far as it matters.
+fn clearance(word: Point, busy: [Point]) -> Int {
+  var nearest = 50
+  for point in busy {
+    nearest = min(nearest, max((word.x - point.x).abs() - 25, (word.y - point.y).abs()))
+  }
+
+  nearest
 }

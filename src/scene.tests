@@ -1,0 +1,15 @@
+import ./scenes { dawn, open_ground, steady_day }
+
+const day = steady_day(open_ground, :east, 2)
+
+test "a hit splats on the rival's face" {
+  picture = turn(day, dawn("a1", "c2"), :park)
+  expect picture.text().contains("#head-mo\"/><use href=\"#face-splatted")
+  expect picture.text().contains("SPLAT!") and picture.text().contains("#breeze")
+}
+
+test "a drive leaves puffs only where it kicks up dust" {
+  before = dawn("a1", "a4").after(day, :park).after(day, :park)
+  expect not turn(day, before, :drive(:east, 1)).text().contains("#puff")
+  expect turn(day, before, :drive(:east, 3)).text().contains("#puff")
+}
