@@ -2,45 +2,54 @@
 import markup
 import ./clay { scene_height, scene_width }
 import ./commentary
+import ./crater { Site }
 import ./duel { Duel }
+import ./lettering { caption_height, header_height }
+import ./rules { Day, Gust, Player, Position }
 import ./scene
 
 const panels_across = 3
 const gutter = 20
-const caption_height = 62
 const panel_height = scene_height + caption_height
-const header_height = 20
 const page_width = panels_across * (scene_width + gutter) + gutter
 
-type Panel { picture: Html, caption: Text }
+// `shown` is the position in the picture.
+type Panel { picture: Html, caption: Text, shown: Position, gust: (Player, Gust)? = none }
 
 // Returns the comic as an SVG file.
-pub fn draw(duel: Duel) -> Text {
+pub fn draw(duel: Duel, site: Site, seed: u64) -> Text {
+  start = duel.positions[0]
   var panels: List<Panel> = [
     Panel {
-      picture: scene.still(duel.day, duel.positions[0]),
-      caption: "Dawn. Two rovers, and both too dusty to call home.",
+      picture: scene.still(duel.day, start),
+      caption: "Dawn. Two rovers share a crater, each too dusty to call home.",
+      shown: start,
     },
   ]
-  for at, move in duel.moves {
-    panels.push(Panel {
-      picture: scene.turn(duel.day, duel.positions[at], move),
-      caption: commentary.turn(duel.day, duel.positions[at], move),
-    })
-  }
+  for at in 0..duel.moves.size { panels.push(turn_panel(duel, at)) }
 
-  page(duel, panels).xml()
+  page(duel.day, "in {site.title}, on day {seed}", panels).xml()
 }
 
-fn page(duel: Duel, panels: [Panel]) -> Html {
+fn turn_panel(duel: Duel, at: Int) -> Panel {
+  before = duel.positions[at]
+  Panel {
+    picture: scene.turn(duel.day, before, duel.moves[at]),
+    caption: "{before.turns_played + 1}. {commentary.turn(duel.day, before, duel.moves[at])}",
+    shown: duel.positions[at + 1],
+    gust: if duel.moves[at] == :park { (before.mover(), before.gust(duel.day)) } else { none },
+  }
+}
+
+fn page(day: Day, subtitle: Str, panels: [Panel]) -> Html {
   height = header_height + panels.size.ceil_div(panels_across) * (panel_height + gutter)
   framed = List.filled_by(panels.size, slot => frame(panels[slot], slot))
   """
     <svg xmlns="http://www.w3.org/2000/svg" width="{page_width}" height="{height}" viewBox="0 0 {page_width} {height}">
-    <title>Eat My Dust</title>
-    {clay.props}<defs>{clay.crater_model(duel.day.crater)}</defs>
+    <title>Eat My Dust, {subtitle}</title>
+    {clay.props}<defs>{clay.crater_model(day.crater)}</defs>
     <rect width="{page_width}" height="{height}" fill="#3b2a33"/>
-    {framed}</svg>
+    {lettering.header(day, subtitle)}{framed}</svg>
 
     """
 }
@@ -49,12 +58,13 @@ fn page(duel: Duel, panels: [Panel]) -> Html {
 fn frame(panel: Panel, slot: Int) -> Html {
   x = gutter + slot % panels_across * (scene_width + gutter)
   y = header_height + slot / panels_across * (panel_height + gutter)
+  caption = lettering.caption(panel.caption, scene_width, panel.gust, panel.shown)
   """
     <g class="panel" transform="translate({x} {y})">
     <clipPath id="frame-{slot}"><rect width="{scene_width}" height="{panel_height}" rx="16"/></clipPath>
     <g clip-path="url(#frame-{slot})">{panel.picture}
     <rect y="{scene_height}" width="{scene_width}" height="{caption_height}" fill="#fbf1dc"/></g>
-    <text x="16" y="{scene_height + 36}" font-size="14" fill="#33222b">{panel.caption}</text>
+    <g transform="translate(0 {scene_height})">{caption}</g>
     </g>
 
     """

@@ -70,8 +70,8 @@ fn Options.replay(self, words: [Text]) -> Duel {
   duel
 }
 
-fn publish(duel: Duel, out: cli.File?) {
-  svg = comic.draw(duel)
+fn Options.publish(self, duel: Duel, out: cli.File?) {
+  svg = comic.draw(duel, @site(), @seed)
   file = out else return io.write_stdout(svg)
   io.save_or_print(file.path(), add => add(svg))
   io.write_stdout(commentary.story(duel))
@@ -79,11 +79,11 @@ fn publish(duel: Duel, out: cli.File?) {
 
 fn run(options: Options) {
   match options.command {
-    :play(moves, play) => publish(options.replay(moves), play.out)
+    :play(moves, play) => options.publish(options.replay(moves), play.out)
     :watch(moves, watch) => {
       var duel = options.replay(moves), rng = generator(options.seed, :players)
       computer.finish(edit duel, watch.pip, watch.mo, edit rng)
-      publish(duel, watch.out)
+      options.publish(duel, watch.out)
     }
     :solve(moves) => io.write_stdout(commentary.analysis(options.replay(moves)))
   }

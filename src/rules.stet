@@ -23,6 +23,11 @@ pub fn Player.rival(self) -> Player {
   if self == :pip { :mo } else { :pip }
 }
 
+// Turns are counted from 0.
+pub fn mover_on(turn: Int) -> Player {
+  if turn % 2 == 0 { :pip } else { :mo }
+}
+
 // A gust carries a lump up to `strength` squares.
 pub data Gust { toward: Direction, strength: Strength }
 
