@@ -7,7 +7,7 @@ pub const props: Html = embed "props.svg"
 
 // The size of a panel's picture.
 pub const scene_width = 440
-pub const scene_height = 404
+pub const scene_height = 436
 
 pub data Point { x: Int, y: Int }
 
@@ -18,7 +18,7 @@ const square_width = 70
 const square_depth = 60
 
 pub fn center(square: Square) -> Point {
-  Point { x: 80 + square.x * square_width, y: 152 + square.y * square_depth }
+  Point { x: 80 + square.x * square_width, y: 184 + square.y * square_depth }
 }
 
 // How far to rotate a prop that's modeled pointing east.
@@ -35,7 +35,7 @@ pub fn landscape(time: TurnCount, width: Int, horizon: Int) -> Html {
   sun_x = 40 + (width - 80) * time / sunset
   sun_y = horizon
     - 22
-    - (horizon - 44) * 4 * time * (sunset - time) / (sunset * sunset)
+    - (horizon - 82) * 4 * time * (sunset - time) / (sunset * sunset)
     + 18 * time / sunset
   """
     <rect width="{width}" height="{horizon + 20}" fill="url(#noon)"/>

@@ -1,5 +1,6 @@
 // Lays a match out as a page of panels.
 import markup
+import random
 import ./clay { scene_height, scene_width }
 import ./commentary
 import ./crater { Site }
@@ -7,6 +8,7 @@ import ./duel { Duel }
 import ./lettering { caption_height, header_height }
 import ./rules { Day, Gust, Player, Position }
 import ./scene
+import ./sulks { Line, Script }
 
 const panels_across = 3
 const gutter = 20
@@ -16,29 +18,38 @@ const page_width = panels_across * (scene_width + gutter) + gutter
 // `shown` is the position in the picture.
 type Panel { picture: Html, caption: Text, shown: Position, gust: (Player, Gust)? = none }
 
-// Returns the comic as an SVG file.
+// Returns the comic as an SVG file. The seed is shown as the day's number, and chooses the sulks.
 pub fn draw(duel: Duel, site: Site, seed: u64) -> Text {
+  var script = Script(random.new(seed))
   start = duel.positions[0]
   var panels: List<Panel> = [
     Panel {
-      picture: scene.still(duel.day, start),
+      picture: with_speech(scene.still(duel.day, start), start, [
+        script.say(:pip, :dawn),
+        script.say(:mo, :dawn),
+      ]),
       caption: "Dawn. Two rovers share a crater, each too dusty to call home.",
       shown: start,
     },
   ]
-  for at in 0..duel.moves.size { panels.push(turn_panel(duel, at)) }
+  for at in 0..duel.moves.size { panels.push(turn_panel(duel, at, edit script)) }
 
   page(duel.day, "in {site.title}, on day {seed}", panels).xml()
 }
 
-fn turn_panel(duel: Duel, at: Int) -> Panel {
-  before = duel.positions[at]
+fn turn_panel(duel: Duel, at: Int, edit script: Script) -> Panel {
+  (before, move, after) = (duel.positions[at], duel.moves[at], duel.positions[at + 1])
+  lines = script.banter(before.mover(), commentary.event(duel.day, before, move))
   Panel {
-    picture: scene.turn(duel.day, before, duel.moves[at]),
-    caption: "{before.turns_played + 1}. {commentary.turn(duel.day, before, duel.moves[at])}",
-    shown: duel.positions[at + 1],
-    gust: if duel.moves[at] == :park { (before.mover(), before.gust(duel.day)) } else { none },
+    picture: with_speech(scene.turn(duel.day, before, move), after, lines),
+    caption: "{before.turns_played + 1}. {commentary.turn(duel.day, before, move)}",
+    shown: after,
+    gust: if move == :park { (before.mover(), before.gust(duel.day)) } else { none },
   }
+}
+
+fn with_speech(picture: Html, shown: Position, lines: [Line]) -> Html {
+  "{picture}{lettering.bubbles(lines, scene_width, clay.head(shown.pip.square), clay.head(shown.mo.square))}"
 }
 
 fn page(day: Day, subtitle: Str, panels: [Panel]) -> Html {

@@ -1,7 +1,8 @@
-// The comic's title, forecast and captions.
+// The comic's title, forecast, captions and speech bubbles.
 import markup
 import ./clay { Point }
 import ./rules { Day, Gust, Player, Position }
+import ./sulks { Line }
 
 pub const header_height = 190
 pub const caption_height = 66
@@ -67,6 +68,32 @@ pub fn caption(words: Str, width: Int, gust: (Player, Gust)?, shown: Position) -
 
   "<g fill='#33222b'>{parts}</g>"
 }
+
+// Hangs speech bubbles in the sky, each with a tail toward its speaker's head. Each rover has the
+// half of the sky that's on its side.
+pub fn bubbles(lines: [Line], width: Int, pip_head: Point, mo_head: Point) -> Html {
+  var drawn = List<Html>()
+  for line in lines {
+    head = if line.speaker == :pip { pip_head } else { mo_head }
+    is_left = (line.speaker == :pip) == (pip_head.x <= mo_head.x)
+    half = bubble_padding + line.words.size * letter_width / 2
+    (low, high) = if is_left { (6, width / 2 - 2) } else { (width / 2 + 2, width - 6) }
+    x = head.x.clamp(low + half, high - half)
+    root = head.x.clamp(x - half + 16, x + half - 16)
+    tip = Point { x: root + (head.x - root) * 34 / (head.y - 38), y: 72 }
+    drawn.push("""
+      <g class="{line.speaker}"><path class="clay" d="M{root - 9} 36L{tip.x} {tip.y}L{root + 9} 36z" fill="currentColor" stroke="currentColor" stroke-width="3" stroke-linejoin="round"/>
+      <rect class="clay" x="{x - half}" y="9" width="{2 * half}" height="34" rx="16" fill="#fffdf6" stroke="currentColor" stroke-width="3"/>
+      <text x="{x}" y="31" text-anchor="middle" font-size="14" fill="#33222b">{line.words}</text></g>
+      """)
+  }
+
+  "{drawn}"
+}
+
+// The font is the reader's, so a letter's width is a generous guess.
+const letter_width = 8
+const bubble_padding = 10
 
 // Breaks text between words, into lines of at most `columns` letters.
 pub fn wrap(text: Str, columns: Int) -> List<Text> {

@@ -5,7 +5,7 @@ import ./commentary { Event }
 import ./crater { Direction, Square, squares }
 import ./rules { Day, Distance, Move, Position }
 
-const horizon = 72
+const horizon = 104
 
 // The crater, with nothing happening in it.
 pub fn still(day: Day, position: Position) -> Html {
