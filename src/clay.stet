@@ -35,7 +35,7 @@ pub fn landscape(time: TurnCount, width: Int, horizon: Int) -> Html {
   sun_x = 40 + (width - 80) * time / sunset
   sun_y = horizon
     - 22
-    - (horizon - 82) * 4 * time * (sunset - time) / (sunset * sunset)
+    - min(horizon - 82, 70) * 4 * time * (sunset - time) / (sunset * sunset)
     + 18 * time / sunset
   """
     <rect width="{width}" height="{horizon + 20}" fill="url(#noon)"/>
@@ -78,7 +78,7 @@ fn tile(square: Square) -> Html {
 }
 
 // Each mood has a face in props.svg.
-pub type Mood = calm | smug | glum | splatted
+pub type Mood = calm | smug | glum | splatted | joyful | asleep
 pub data Moods { pip: Mood = :calm, mo: Mood = :calm }
 
 pub fn Moods.of(player: Player, own: Mood, rival: Mood) -> Moods {
@@ -115,7 +115,7 @@ pub fn pieces(crater: Crater, position: Position, moods: Moods) -> Html {
 // Where each lump of a heap goes.
 const heap_spots = [(0, 5), (-15, 8), (15, 8), (-8, -3), (8, -3), (0, -12), (-21, -3), (21, -3)]
 
-fn heap(at: Point, lumps: Dust) -> Html {
+pub fn heap(at: Point, lumps: Dust) -> Html {
   "{heap_spots[..lumps].map(((dx, dy)) => lump(at.moved(dx, dy), 1.2))}"
 }
 
@@ -136,7 +136,7 @@ const dust_spots = [
 ]
 
 // `at` is the ground between its wheels.
-fn rover(player: Player, dust: Dust, mood: Mood, at: Point) -> Html {
+pub fn rover(player: Player, dust: Dust, mood: Mood, at: Point) -> Html {
   var panels = List<Html>()
   for (x, y) in dust_spots[..panel_count] {
     panels.push("<use href='#solar-panel' x='{x}' y='{y}'/>")

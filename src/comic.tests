@@ -18,7 +18,7 @@ test "every panel shows both rovers and all of the dust" (site: Site, seed: u64)
 test "each turn has a panel, with its caption and the dust that it left" (site: Site, seed: u64) {
   played = random_duel(site, seed)
   panels = panels_of(draw(played, site, seed))
-  expect panels.size == played.moves.size + 1
+  expect panels.size == played.moves.size + 2
   for at, position in played.positions {
     expect panels[at].contains(">Pip {position.pip.dust}<")
       and panels[at].contains(">Mo {position.mo.dust}<")

@@ -99,6 +99,15 @@ text { font-family: 'Chalkboard SE', 'Comic Sans MS', 'Comic Neue', 'DejaVu Sans
   <path d="M-15-2l13-5q-11-8-13 5zM15-2l-13-5q11-8 13 5z" fill="currentColor"/>
   <path class="ink" d="M-14.5-2l12-5M14.5-2l-12-5M-5 10q5-5 10 0"/>
 </g>
+<g id="face-joyful">
+  <use href="#eyes"/>
+  <path class="ink" d="M-11-2q3.5-5 7 0M4-2q3.5-5 7 0"/>
+  <path d="M-8 5h16q-1 8-8 8t-8-8z" fill="#33222b"/><ellipse cy="10.8" rx="3.6" ry="2" fill="#f2708a"/>
+</g>
+<g id="face-asleep">
+  <use href="#eyes"/>
+  <path class="ink" d="M-11-3q3.5 4 7 0M4-3q3.5 4 7 0"/><circle cx="1" cy="9" r="2" fill="#33222b"/>
+</g>
 <!-- The splat is one of the rover's lumps. -->
 <g id="face-splatted">
   <use href="#eyes"/>
@@ -112,4 +121,18 @@ text { font-family: 'Chalkboard SE', 'Comic Sans MS', 'Comic Neue', 'DejaVu Sans
 <!-- The breeze blows east. -->
 <path id="breeze" class="line" stroke="#fff" stroke-width="3.5" d="M-30 0h44q11 0 11-7q-1-7-8-5M-20 8h46q9 0 9 6q-1 6-7 4"/>
 <g id="puff" class="clay" fill="#f7b267"><circle cx="-11" cy="2" r="7"/><circle cx="-2" cy="-4" r="9"/><circle cx="9" cy="1" r="8"/><circle cy="5" r="7"/></g>
+
+<!-- These three go around a rover, and share its origin. -->
+<path id="sparkle" class="clay" d="M0-9q1.5 7.5 9 9q-7.5 1.5-9 9q-1.5-7.5-9-9q7.5-1.5 9-9z" fill="#fffbd0"/>
+<g id="calling-home">
+  <use href="#sparkle" x="-34" y="-48"/><use href="#sparkle" x="35" y="-24"/><use href="#sparkle" transform="translate(30 -52) scale(.6)"/>
+  <path class="line" d="M-7-86q7-5 14 0M-11-91q11-8 22 0M-15-96q15-11 30 0" stroke="#fffbd0" stroke-width="2"/>
+  <circle class="clay" cy="-117" r="11" fill="#3f8fe0"/>
+  <path d="M-7-122q5-5 8-2q0 4-3 5q0 5-3 3zM3-116q5-3 6 0q-1 6-5 6z" fill="#63c36b"/>
+</g>
+<g id="sulking">
+  <path class="line" d="M-12-100l-2 6M-2-98l-2 6M8-100l-2 6M17-98l-2 6" stroke="#7fb5e8" stroke-width="2"/>
+  <g class="clay" fill="#6c6880"><circle cx="-13" cy="-110" r="8"/><circle cy="-115" r="11"/><circle cx="14" cy="-110" r="8"/><rect x="-13" y="-110" width="27" height="8"/></g>
+</g>
+<g id="snoring" fill="#fffbd0" font-weight="bold"><text x="22" y="-88" font-size="10">z</text><text x="29" y="-98" font-size="14">Z</text></g>
 </defs>

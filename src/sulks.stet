@@ -17,6 +17,10 @@ pub table Cue | pip: Str                                   | mo: Str {
   driving     | "Beep beep!/Coming through!/I have a PLAN./Look, no hands!" | "I need some space./Don't follow me./My wheels ache./Merely relocating."
   kicking     | "Was that mine?/Shortcut! Oops./Worth it!" | "We meet again, lump./I knew it was there./Of course."
   laughing    | "Ha! Do it again!/Ten out of ten!/Got that on camera!" | "Heh./How sad for you./That cheered me up."
+  winning     | "Hi, Earth! It's ME!/Look how I SHINE!/Mom! I'm clean!" | "Hello, Earth. Finally./Earth? Come and get me./So this is joy."
+  losing      | "Best of three?/The wind cheated./I like being orange." | "I had nobody to call./Leave me to the dust./Tell them I was busy."
+  dozing      | "Same time tomorrow?/Night night, Mo."     | "You snore./Stay on your side."
+  waiting     | "Ooh, what happens next?/The suspense!"    | "Take your time./I can wait. Forever."
 }
 
 fn Cue.lines(self, speaker: Player) -> List<Str> {
