@@ -1,12 +1,14 @@
 // Lays a match out as a page of panels.
 import markup
 import random
-import ./clay { scene_height, scene_width }
+import ./clay { Moods, scene_height, scene_width }
 import ./commentary
 import ./crater { Site }
 import ./duel { Duel }
 import ./finale
 import ./lettering { caption_height, header_height }
+import ./notation
+import ./postmortem { Blunder }
 import ./rules { Day, Gust, Player, Position }
 import ./scene
 import ./sulks { Line, Script }
@@ -23,6 +25,7 @@ type Panel {
   shown: Position,
   gust: (Player, Gust)? = none,
   slots: Int = 1,
+  is_imagined: Bool = false,
 }
 
 // Returns the comic as an SVG file. The seed is shown as the day's number, and chooses the sulks.
@@ -44,6 +47,13 @@ pub fn draw(duel: Duel, site: Site, seed: u64) -> Text {
   // The ending takes the rest of its row.
   slots = panels_across - panels.size % panels_across
   panels.push(ending_panel(duel.now(), commentary.ending(duel.now()), slots, edit script))
+
+  if postmortem.find_blunder(duel) is some(blunder) {
+    edit fatal = panels[blunder.at + 1]
+    fatal.picture = "{fatal.picture}{scene.flag(duel.positions[blunder.at])}"
+    panels.append(inquest(duel, blunder, edit script))
+  }
+
   page(duel.day, "in {site.title}, on day {seed}", panels).xml()
 }
 
@@ -56,6 +66,33 @@ fn turn_panel(duel: Duel, at: Int, edit script: Script) -> Panel {
     shown: after,
     gust: if move == :park { (before.mover(), before.gust(duel.day)) } else { none },
   }
+}
+
+// The solver's row: the flag, the escape, and where that would have led.
+fn inquest(duel: Duel, blunder: Blunder, edit script: Script) -> List<Panel> {
+  line = blunder.what_if(duel)
+  (before, escaped) = (line.positions[0], line.positions[1])
+  gust = (blunder.loser, before.gust(duel.day))
+  flagged: Html =
+    "{scene.still(duel.day, before, Moods.of(blunder.loser, :glum, :smug))}{scene.flag(before)}"
+  escape = scene.turn(duel.day, before, blunder.escape)
+  rest = "It could have gone: {notation.write_all(line.moves)}"
+  [
+    Panel {
+      picture: with_speech(flagged, before, [script.say(blunder.loser, :regretting)]),
+      caption: commentary.blunder(duel, blunder),
+      shown: before,
+      gust,
+    },
+    Panel {
+      picture: with_speech(escape, escaped, [script.say(blunder.loser, :escaping)]),
+      caption: commentary.escape(line),
+      shown: escaped,
+      gust: if blunder.escape == :park { gust } else { none },
+      is_imagined: true,
+    },
+    Panel { ..ending_panel(line.now(), rest, 1, edit script), is_imagined: true },
+  ]
 }
 
 fn ending_panel(end: Position, caption: Str, slots: Int, edit script: Script) -> Panel {
@@ -91,14 +128,23 @@ fn frame(panel: Panel, slot: Int) -> Html {
   x = gutter + slot % panels_across * (scene_width + gutter)
   y = header_height + slot / panels_across * (panel_height + gutter)
   width = width_of(panel.slots)
+  daydream: Html = if panel.is_imagined { daydream_edge(width) } else { "" }
   caption = lettering.caption(panel.caption, width, panel.gust, panel.shown)
   """
     <g class="panel" transform="translate({x} {y})">
     <clipPath id="frame-{slot}"><rect width="{width}" height="{panel_height}" rx="16"/></clipPath>
     <g clip-path="url(#frame-{slot})">{panel.picture}
     <rect y="{scene_height}" width="{width}" height="{caption_height}" fill="#fbf1dc"/></g>
-    <g transform="translate(0 {scene_height})">{caption}</g>
+    <g transform="translate(0 {scene_height})">{caption}</g>{daydream}
     </g>
 
+    """
+}
+
+// A border of cloud, so that nobody takes what might have been for what happened.
+fn daydream_edge(width: Int) -> Html {
+  """
+    <rect class="line clay" x="-2" y="-2" width="{width + 4}" height="{panel_height + 4}" rx="16" stroke="#d5f5e0" stroke-width="15" stroke-dasharray="0 11"/>
+    <text class="noise" font-size="19" transform="translate(64 {scene_height - 12}) rotate(-5)">If only...</text>
     """
 }

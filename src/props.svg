@@ -121,6 +121,12 @@ text { font-family: 'Chalkboard SE', 'Comic Sans MS', 'Comic Neue', 'DejaVu Sans
 <!-- The breeze blows east. -->
 <path id="breeze" class="line" stroke="#fff" stroke-width="3.5" d="M-30 0h44q11 0 11-7q-1-7-8-5M-20 8h46q9 0 9 6q-1 6-7 4"/>
 <g id="puff" class="clay" fill="#f7b267"><circle cx="-11" cy="2" r="7"/><circle cx="-2" cy="-4" r="9"/><circle cx="9" cy="1" r="8"/><circle cy="5" r="7"/></g>
+<g id="flag">
+  <ellipse class="clay" rx="8" ry="4.5" fill="#f6efe2"/>
+  <rect class="clay" x="-2.2" y="-70" width="4.4" height="70" rx="2" fill="#fff4dc"/>
+  <path class="clay" d="M1-71q9 4 16 4t17 9q-10 7-17 7t-16 7z" fill="#ee2f45"/>
+  <text x="9" y="-52" font-size="15" font-weight="bold" fill="#fff">!</text>
+</g>
 
 <!-- These three go around a rover, and share its origin. -->
 <path id="sparkle" class="clay" d="M0-9q1.5 7.5 9 9q-7.5 1.5-9 9q-1.5-7.5-9-9q7.5-1.5 9-9z" fill="#fffbd0"/>

@@ -8,8 +8,14 @@ import ./rules { Day, Distance, Move, Position }
 const horizon = 104
 
 // The crater, with nothing happening in it.
-pub fn still(day: Day, position: Position) -> Html {
-  "{backdrop(position)}{clay.pieces(day.crater, position, Moods {})}"
+pub fn still(day: Day, position: Position, moods: Moods = Moods {}) -> Html {
+  "{backdrop(position)}{clay.pieces(day.crater, position, moods)}"
+}
+
+// The solver's flag, on the square that the mover is about to go wrong from.
+pub fn flag(position: Position) -> Html {
+  at = clay.center(position.rover(position.mover()).square).moved(33, 22)
+  "<use href='#flag' x='{at.x}' y='{at.y}'/>"
 }
 
 fn backdrop(position: Position) -> Html {

@@ -21,6 +21,8 @@ pub table Cue | pip: Str                                   | mo: Str {
   losing      | "Best of three?/The wind cheated./I like being orange." | "I had nobody to call./Leave me to the dust./Tell them I was busy."
   dozing      | "Same time tomorrow?/Night night, Mo."     | "You snore./Stay on your side."
   waiting     | "Ooh, what happens next?/The suspense!"    | "Take your time./I can wait. Forever."
+  regretting  | "Who put a flag there?/Oh. THAT turn./It felt right!" | "Must you mark the spot?/I knew at the time./A flag. How kind."
+  escaping    | "I was about to do that!/Ohhh. Clever me." | "Obviously./In a kinder world."
 }
 
 fn Cue.lines(self, speaker: Player) -> List<Str> {
