@@ -89,8 +89,8 @@ fn Moods.mood(self, player: Player) -> Mood {
   if player == :pip { @pip } else { @mo }
 }
 
-// Where things are on a square.
-pub fn ground(square: Square) -> Point { center(square).moved(0, -9) }
+// Where things are on a square. Dust lies at the back, where a rover in front doesn't hide it.
+pub fn ground(square: Square) -> Point { center(square).moved(0, -16) }
 pub fn wheels(square: Square) -> Point { center(square).moved(0, 19) }
 pub fn deck(square: Square) -> Point { wheels(square).moved(0, -32) }
 pub fn head(square: Square) -> Point { wheels(square).moved(0, -60) }

@@ -64,13 +64,21 @@ fn verdict(best_play: Ending) -> Text {
 }
 
 pub fn blunder(duel: Duel, found: Blunder) -> Text {
-  "{found.loser.title} threw it away on turn {duel.positions[found.at].turns_played + 1}, with {notation.write(duel.moves[found.at])}."
+  number = duel.positions[found.at].turns_played + 1
+  "{found.loser.title} threw it away on turn {number}, by {doing(duel.moves[found.at])}."
 }
 
 // `line` is the escape and the best play after it.
 pub fn escape(line: Duel) -> Text {
   outcome = line.now().ending() else panic("a line is played to its end")
-  "The escape was {notation.write(line.moves[0])}, which keeps {verdict(outcome)}."
+  "The escape was {doing(line.moves[0])}, which keeps {verdict(outcome)}."
+}
+
+fn doing(move: Move) -> Text {
+  match move {
+    :park => "parking"
+    :drive(direction, distance) => "driving {distance} {direction.name}"
+  }
 }
 
 // Tells the whole match.

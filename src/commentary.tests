@@ -28,8 +28,8 @@ test "a lost race is told, with its blunder" {
      8. Mo parks, and a lump falls on b4.
     Mo is spotless, and calls home!
     Moves: park park e2 park park park park park
-    Pip threw it away on turn 3, with e2.
-    The escape was park, which keeps a forced win for Pip.
+    Pip threw it away on turn 3, by driving 2 east.
+    The escape was parking, which keeps a forced win for Pip.
     Best play: park park park park park
 
     """

@@ -16,7 +16,7 @@ test "a watched match can be replayed from its moves" with scenarios {
   with_tool(() => {
     watched = story("watch")
     expect watched.contains("Moves: {first_match}\n")
-    expect watched.contains("Mo threw it away on turn 2, with park.\n")
+    expect watched.contains("Mo threw it away on turn 2, by parking.\n")
     expect story("play {first_match}") == watched
     expect run_command("play {first_match}") == run_command("watch")
   })
@@ -60,7 +60,7 @@ test "solve rates the moves from where the supplied ones stop" with scenarios {
         w2    a forced win for Mo
 
       """)
-    expect run_command("solve {first_match}").stdout.contains("The escape was w1")
+    expect run_command("solve {first_match}").stdout.contains("The escape was driving 1 west")
   })
 }
 

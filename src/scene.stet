@@ -117,6 +117,9 @@ fn drive_marks(before: Position, direction: Direction, distance: Distance) -> Ma
   start = clay.center(from)
   end = clay.center(path[distance - 1])
   length = (end.x - start.x).abs() + (end.y - start.y).abs()
+
+  // The arrow stops short of the rover, whose head is in the way of one from the north.
+  tip = length - if direction == :south { 66 } else { 52 }
   var puffs = List<Html>()
   for square in path {
     at = clay.center(square)
@@ -129,7 +132,7 @@ fn drive_marks(before: Position, direction: Direction, distance: Distance) -> Ma
 
   under: Html = """
     <path transform="translate({start.x} {start.y}) rotate({clay.degrees(direction)})" d="M-20-15H{length}M-20 15H{length}" stroke="#9c6a3f" stroke-width="9" stroke-dasharray="4 4"/>
-    <g class="clay {before.mover()}"><path class="line" transform="translate({start.x} {start.y}) rotate({clay.degrees(direction)})" d="M-16 0H{length - 52}m-9-9l10 9l-10 9" stroke="currentColor" stroke-width="7"/></g>
+    <g class="clay {before.mover()}"><path class="line" transform="translate({start.x} {start.y}) rotate({clay.degrees(direction)})" d="M{tip - length + 36} 0H{tip}m-9-9l10 9l-10 9" stroke="currentColor" stroke-width="7"/></g>
     """
   Marks { under, over: "{puffs}", loudest: path[distance - 1] }
 }
