@@ -11,11 +11,14 @@ import ./deal
 import ./duel { Duel }
 import ./notation
 
+// A first run should be a good show, and this day has hits, bounces, a kick and a flag.
+const showcase_seed: u64 = 45
+
 // A duel between two dusty rovers, drawn as a plasticine comic. A move is "park", or a direction
 // and a distance, such as n1 or e2. Pip moves first.
 data Options {
-  seed: u64 = 1,  // chooses the day, and the computer's moves
-  crater: Site?,  // where to play, if not where the seed says
+  seed: u64 = showcase_seed,  // chooses the day, and the computer's moves
+  crater: Site?,              // where to play, if not where the seed says
   command: Command,
 }
 

@@ -3,9 +3,12 @@ import server/scenarios { CommandResult, read_file, run_command }
 
 fn with_tool(scene: fn()) { scenarios.run(main, autostart: false, scene) }
 
+// A later --seed overrides this one.
+fn on_day_1(arguments: Str) -> CommandResult { run_command("--seed 1 {arguments}") }
+
 // Runs a command that saves its comic, and returns the story that it prints.
 fn story(arguments: Str) -> Text {
-  result = run_command("{arguments} -o comic.svg")
+  result = on_day_1("{arguments} -o comic.svg")
   expect result.exit_code == 0 and result.stderr == ""
   result.stdout
 }
@@ -18,13 +21,13 @@ test "a watched match can be replayed from its moves" with scenarios {
     expect watched.contains("Moves: {first_match}\n")
     expect watched.contains("Mo threw it away on turn 2, by parking.\n")
     expect story("play {first_match}") == watched
-    expect run_command("play {first_match}") == run_command("watch")
+    expect on_day_1("play {first_match}") == on_day_1("watch")
   })
 }
 
 test "the comic is printed, unless it's saved" with scenarios {
   with_tool(() => {
-    printed = run_command("play park").stdout
+    printed = on_day_1("play park").stdout
     expect printed.starts_with("<svg ") and printed.ends_with("</svg>\n")
     expect story("play park").contains("To be continued.")
     expect read_file("comic.svg") == printed
@@ -33,9 +36,9 @@ test "the comic is printed, unless it's saved" with scenarios {
 
 test "a comic that can't be saved is reported, and a bad move saves nothing" with scenarios {
   with_tool(() => {
-    unsaved = run_command("play -o missing/comic.svg")
+    unsaved = on_day_1("play -o missing/comic.svg")
     expect unsaved.exit_code == 3 and unsaved.stdout == "" and unsaved.stderr.contains("missing")
-    expect run_command("play zz -o comic.svg").exit_code == 1 and read_file("comic.svg") is none
+    expect on_day_1("play zz -o comic.svg").exit_code == 1 and read_file("comic.svg") is none
   })
 }
 
@@ -51,8 +54,8 @@ test "the options choose the day and the players" with scenarios {
 
 test "solve rates the moves from where the supplied ones stop" with scenarios {
   with_tool(() => {
-    expect run_command("solve").stdout.contains("It's Pip's turn. With best play it's a draw.\n")
-    expect run_command("solve park").stdout.ends_with("""
+    expect on_day_1("solve").stdout.contains("It's Pip's turn. With best play it's a draw.\n")
+    expect on_day_1("solve park").stdout.ends_with("""
       It's Mo's turn. With best play it's a forced win for Mo.
         park  a forced win for Mo
         e1    a draw
@@ -60,7 +63,7 @@ test "solve rates the moves from where the supplied ones stop" with scenarios {
         w2    a forced win for Mo
 
       """)
-    expect run_command("solve {first_match}").stdout.contains("The escape was driving 1 west")
+    expect on_day_1("solve {first_match}").stdout.contains("The escape was driving 1 west")
   })
 }
 
@@ -74,13 +77,22 @@ table BadRun | arguments: Str                     | message: Str {
 test "a bad move is refused, with its turn and the reason" with scenarios {
   bad = each(BadRun.all)
   with_tool(() => {
-    expect run_command(bad.arguments)
+    expect on_day_1(bad.arguments)
       == CommandResult { exit_code: 1, stderr: "eat-my-dust: {bad.message}\n" }
   })
 }
 
 test "a bad option is refused" with scenarios {
   with_tool(() => {
-    expect run_command(each("", "dance", "play --seed -1", "watch --mo lucky")).exit_code == 2
+    expect on_day_1(each("", "dance", "play --seed -1", "watch --mo lucky")).exit_code == 2
+  })
+}
+
+test "the first match that anyone sees has some of everything" with scenarios {
+  with_tool(() => {
+    told = run_command("watch -o comic.svg").stdout
+    expect ["lands on", "bounces", "kicks up", "spotless", "threw it away"].all(
+      part => told.contains(part)
+    )
   })
 }
