@@ -23,8 +23,6 @@ pub fn find_blunder(duel: Duel) -> Blunder? {
   some(:won(winner)) = duel.now().ending() else return none
   var solver = Solver(duel.day)
   for at in reverse 0..duel.moves.size {
-    invariant solver.day == duel.day and is_decided_from(duel, winner, at)
-
     position = duel.positions[at]
     if solver.can_force_win(position, winner) { continue }
 

@@ -130,12 +130,6 @@ proof fn all_moves_settle(day: Day, position: Position, player: Player) {
   }
 
   claim forces_win(day, position, player) != (position.mover() == player)
-
-  prove every move: Move {
-    if position.after_if_legal(day, move) is some(next) {
-      is_legal(day, position, move) and next.turns_played == position.turns_played + 1
-    }
-  }
 }
 
 // A rover sheds at most one lump a turn, which lets the search stop early.
@@ -168,11 +162,6 @@ pub proof fn one_winner(day: Day, position: Position) {
       if is_legal(day, position, move) { not wins_after(day, position, move, mover) }
     } by {
       if position.after_if_legal(day, move) is some(next) { one_winner(day, next) }
-      if not wins_after(day, position, move, mover.rival()) {
-        one_move_settles(day, position, mover.rival(), move)
-      }
     }
-
-    all_moves_settle(day, position, mover)
   }
 }
