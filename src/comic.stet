@@ -86,7 +86,7 @@ fn inquest(duel: Duel, blunder: Blunder, edit script: Script) -> List<Panel> {
     },
     Panel {
       picture: with_speech(escape, escaped, [script.say(blunder.loser, :escaping)]),
-      caption: commentary.escape(line),
+      caption: commentary.escape(blunder),
       shown: escaped,
       gust: if blunder.escape == :park { gust } else { none },
       is_imagined: true,

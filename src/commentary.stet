@@ -68,10 +68,8 @@ pub fn blunder(duel: Duel, found: Blunder) -> Text {
   "{found.loser.title} threw it away on turn {number}, by {doing(duel.moves[found.at])}."
 }
 
-// `line` is the escape and the best play after it.
-pub fn escape(line: Duel) -> Text {
-  outcome = line.now().ending() else panic("a line is played to its end")
-  "The escape was {doing(line.moves[0])}, which keeps {verdict(outcome)}."
+pub fn escape(found: Blunder) -> Text {
+  "The escape was {doing(found.escape)}, which keeps {verdict(found.missed)}."
 }
 
 fn doing(move: Move) -> Text {
@@ -114,7 +112,7 @@ pub fn analysis(duel: Duel) -> Text {
 fn inquest(duel: Duel) -> Text {
   found = postmortem.find_blunder(duel) else return ""
   line = found.what_if(duel)
-  "{blunder(duel, found)}\n{escape(line)}\nBest play: {notation.write_all(line.moves)}\n"
+  "{blunder(duel, found)}\n{escape(found)}\nBest play: {notation.write_all(line.moves)}\n"
 }
 
 // Draws the crater in letters. A digit counts the lumps that have fallen on a square.

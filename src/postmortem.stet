@@ -2,11 +2,12 @@
 import random
 import ./computer
 import ./duel { Duel }
-import ./rules { Move, Player, is_legal }
+import ./rules { Ending, Move, Player, is_legal }
 import ./solver { Solver, forces_win, one_move_settles, wins_after }
 
-// `at` is the index of the move that lost, and `escape` is one that wouldn't have.
-pub data Blunder { loser: Player, at: Size, escape: Move }
+// `at` is the index of the move that lost, and `escape` is one that wouldn't have. With best
+// play, the escape leads to the ending `missed`.
+pub data Blunder { loser: Player, at: Size, escape: Move, missed: Ending }
 
 // Whether the winner had a forced win in the match's position `first`, and in every later one.
 pub spec fn is_decided_from(duel: Duel, winner: Player, first: Int) -> Bool {
@@ -16,6 +17,13 @@ pub spec fn is_decided_from(duel: Duel, winner: Player, first: Int) -> Bool {
 // Returns the loser's last chance. It's none if nobody has lost, or if the loser never had one.
 pub fn find_blunder(duel: Duel) -> Blunder? {
   claim if result is some(blunder) { is_last_chance(duel, blunder) }
+  claim if result is some(blunder) {
+    every player: Player {
+      (blunder.missed == :won(player))
+        == wins_after(duel.day, duel.positions[blunder.at], blunder.escape, player)
+    }
+  }
+
   claim if result is none and duel.now().ending() is some(:won(winner)) {
     is_decided_from(duel, winner, 0)
   }
@@ -33,7 +41,12 @@ pub fn find_blunder(duel: Duel) -> Blunder? {
 
     // Of the best moves, prefer one that looks good too, since it makes a better picture.
     tempting = computer.most_tempting(duel.day, position, solver.best_moves(position), :perfect)
-    return Blunder { loser: winner.rival(), at, escape: tempting[0] }
+    return Blunder {
+      loser: winner.rival(),
+      at,
+      escape: tempting[0],
+      missed: solver.verdict(position),
+    }
   }
 
   none

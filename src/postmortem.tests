@@ -12,13 +12,13 @@ fn race(moves: [Move]) -> Duel {
 test "a joyride throws away a race" {
   played = race([:park, :park, :drive(:east, 2)])
   blunder = find_blunder(played) else panic("Pip lost")
-  expect blunder == Blunder { loser: :pip, at: 2, escape: :park }
+  expect blunder == Blunder { loser: :pip, at: 2, escape: :park, missed: :won(:pip) }
   expect blunder.what_if(played).now().ending() == :won(:pip)
 }
 
 test "a mistake that the rival handed back isn't the one that's flagged" {
   played = race([:drive(:east, 1), :drive(:east, 1), :drive(:east, 1)])
-  expect find_blunder(played) == Blunder { loser: :pip, at: 2, escape: :park }
+  expect find_blunder(played) == Blunder { loser: :pip, at: 2, escape: :park, missed: :won(:pip) }
 }
 
 test "there's no flag if the loser never had a chance, or nobody has lost" {
@@ -39,5 +39,5 @@ test "the line that follows an escape ends as well as the loser could have force
   var solver = Solver(played.day)
   expect line.moves[0] == blunder.escape and blunder.escape != played.moves[blunder.at]
   expect line.now().ending() == solver.verdict(played.positions[blunder.at])
-  expect line.now().ending() != played.now().ending()
+  expect line.now().ending() == blunder.missed and blunder.missed != played.now().ending()
 }
