@@ -17,3 +17,14 @@
    driver plays by.
 6. The flag marks a move that really lost the match, and the escape beside it really saves it.
 7. The same seed and moves always give the same comic, and it shows what really happened.
+
+## Other rules
+- Every dealt day is a draw with best play, so every defeat has a flag. Each rover also has a losing
+  move on its first turn.
+- A draw or an unfinished match has no flag, even if someone missed a win.
+- The flag stands on the square where the loser began the fatal turn.
+- Getting spotless on turn 14 wins, and isn't a draw.
+- A drive's range is counted before it starts, so dust that's kicked up on the way doesn't shorten it.
+- A rover with six or more lumps can only park.
+- One bad move, or a move after the end, refuses the whole command, and nothing is written.
+- With no `--seed` the seed is 45. `-o` replaces a file that's already there.
