@@ -32,8 +32,37 @@ pub const squares: List<Square> =
 // Returns the square's position in `squares`.
 pub fn Square.index(self) -> Int { @y * columns + @x }
 
+// How many squares `to` lies ahead of `from`, for someone facing this way. It's negative if `to` is
+// behind. Claims measure with this and `aside`, so that they don't rely on Direction's columns.
+pub spec fn ahead(from: Square, to: Square, facing: Direction) -> Int {
+  match facing {
+    :north => from.y - to.y
+    :east => to.x - from.x
+    :south => to.y - from.y
+    :west => from.x - to.x
+  }
+}
+
+// How many squares `to` lies off that line, to the left or the right.
+pub spec fn aside(from: Square, to: Square, facing: Direction) -> Int {
+  match facing {
+    :north | :south => (to.x - from.x).abs()
+    :east | :west => (to.y - from.y).abs()
+  }
+}
+
+// Whether `to` is one of the next `steps` squares in a straight line from `from`.
+pub spec fn is_on_the_way(from: Square, to: Square, facing: Direction, steps: Int) -> Bool {
+  aside(from, to, facing) == 0 and 1 <= ahead(from, to, facing) <= steps
+}
+
 // Returns the square that's `steps` away, or none if that's off the grid.
 pub fn Square.toward(self, direction: Direction, steps: Steps = 1) -> Square? {
+  claim every square: Square {
+    (result == square)
+      == (ahead(self, square, direction) == steps and aside(self, square, direction) == 0)
+  }
+
   x = try Column.of(@x + direction.dx * steps)
   y = try Row.of(@y + direction.dy * steps)
   Square { x, y }
@@ -78,6 +107,8 @@ pub fn Crater.floor_toward(self, from: Square, direction: Direction, steps: Step
 
 // A rock shelters the one square that's right behind it. The rim shelters nothing.
 pub fn Crater.shelters(self, square: Square, wind: Direction) -> Bool {
+  claim result == any rock: Square { @at(rock) == :rock and is_on_the_way(rock, square, wind, 1) }
+
   square.toward(wind.opposite()) is some(upwind) and @at(upwind) == :rock
 }
 
