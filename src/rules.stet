@@ -1,6 +1,6 @@
 // The rules of the duel. Only this module can make a Position, so the driver, the computer players
 // and the solver all move by `Position.after`.
-import ./crater { Crater, Direction, Square, square_count }
+import ./crater { Crater, Direction, Square, ahead, aside, is_on_the_way, square_count }
 
 pub const panel_count = 6
 pub const starting_dust = 4
@@ -171,9 +171,51 @@ pub type Flight =
   | hit           // It landed on the rival.
   | fell(Square)  // It landed on the ground.
 
+// Whether the gust can carry a lump over this square: it's straight downwind, within the gust's
+// strength, and there's only floor on the way.
+pub spec fn is_in_reach(crater: Crater, from: Square, gust: Gust, square: Square) -> Bool {
+  is_on_the_way(from, square, gust.toward, gust.strength) and every passed: Square {
+    if is_on_the_way(from, passed, gust.toward, ahead(from, square, gust.toward)) {
+      crater.at(passed) == :floor
+    }
+  }
+}
+
+// Whether a lump would fly over or right beside a rover on `target` that has no shelter.
+pub spec fn is_in_the_line_of_fire(
+  crater: Crater,
+  from: Square,
+  gust: Gust,
+  target: Square,
+) -> Bool {
+  not crater.shelters(target, gust.toward) and any square: Square {
+    is_in_reach(crater, from, gust, square)
+      and ahead(square, target, gust.toward) == 0
+      and aside(square, target, gust.toward) <= 1
+  }
+}
+
+// The rule of the wind, for claims. Just one flight fits it.
+pub spec fn is_flight(day: Day, position: Position, flight: Flight) -> Bool {
+  if position.is_over() { return false }
+  gust = day.forecast[position.turns_played]
+  from = position.rover(position.mover()).square
+  target = position.rover(position.mover().rival()).square
+  if day.crater.shelters(from, gust.toward) { return flight == :sheltered }
+  if is_in_the_line_of_fire(day.crater, from, gust, target) { return flight == :hit }
+  match flight {
+    :sheltered | :hit => false
+    :bounced => every square: Square { not is_in_reach(day.crater, from, gust, square) }
+    :fell(landing) => is_in_reach(day.crater, from, gust, landing) and every square: Square {
+      if is_in_reach(day.crater, from, gust, square) { ahead(landing, square, gust.toward) <= 0 }
+    }
+  }
+}
+
 // Returns what would happen if the mover parked.
 pub fn Position.flight(self, day: Day) -> Flight {
   require not @is_over()
+  claim every flight: Flight { (result == flight) == is_flight(day, self, flight) }
 
   gust = @gust(day)
   from = @rover(@mover()).square
@@ -200,6 +242,19 @@ fn clings(lump: Square, wind: Direction, rover: Square) -> Bool {
   }
 }
 
+// Whether the dust has moved just as this flight says, between two positions.
+pub spec fn is_blown(before: Position, flight: Flight, after: Position) -> Bool {
+  me = before.mover()
+  shed = if flight is :hit | :fell(_) { 1 } else { 0 }
+  caught = if flight == :hit { 1 } else { 0 }
+  after.rover(me).dust == before.rover(me).dust - shed
+    and after.rover(me.rival()).dust == before.rover(me.rival()).dust + caught
+    and every square: Square {
+      after.fallen_on(square)
+        == before.fallen_on(square) + if flight == :fell(square) { 1 } else { 0 }
+    }
+}
+
 // Returns the position that a legal move leads to.
 pub fn Position.after(self, day: Day, move: Move) -> Position {
   require @allows(day, move)
@@ -216,6 +271,16 @@ pub fn Position.after(self, day: Day, move: Move) -> Position {
     :park => result.rover(me).square == @rover(me).square
     :drive(direction, distance) =>
       result.rover(me).square == @rover(me).square.toward(direction, distance)
+  }
+
+  // Parking moves one lump to where the wind takes it, if it takes it anywhere, and no other dust.
+  claim if move == :park { is_blown(self, @flight(day), result) }
+
+  // Whatever the rule of the wind says, dust only ever falls downwind, and on floor.
+  claim every square: Square {
+    if result.fallen_on(square) > @fallen_on(square) {
+      ahead(@rover(me).square, square, @gust(day).toward) > 0 and day.crater.at(square) == :floor
+    }
   }
 
   var mover = @rover(@mover()), rival = @rover(@mover().rival()), fallen = @fallen
