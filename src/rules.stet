@@ -255,6 +255,23 @@ pub spec fn is_blown(before: Position, flight: Flight, after: Position) -> Bool 
     }
 }
 
+// Whether the squares on a drive's way have been swept bare, and the rest of the ground and the
+// rival have been left alone. All that has left the ground is on the driver.
+pub spec fn is_kicked_up(
+  before: Position,
+  direction: Direction,
+  distance: Int,
+  after: Position,
+) -> Bool {
+  me = before.mover()
+  after.rover(me.rival()).dust == before.rover(me.rival()).dust
+    and after.rover(me).dust == before.rover(me).dust + before.fallen.sum() - after.fallen.sum()
+    and every square: Square {
+      is_swept = is_on_the_way(before.rover(me).square, square, direction, distance)
+      after.fallen_on(square) == if is_swept { 0 } else { before.fallen_on(square) }
+    }
+}
+
 // Returns the position that a legal move leads to.
 pub fn Position.after(self, day: Day, move: Move) -> Position {
   require @allows(day, move)
@@ -275,6 +292,9 @@ pub fn Position.after(self, day: Day, move: Move) -> Position {
 
   // Parking moves one lump to where the wind takes it, if it takes it anywhere, and no other dust.
   claim if move == :park { is_blown(self, @flight(day), result) }
+
+  // Driving kicks all of the dust on the way onto the driver, and moves no other dust.
+  claim if move is :drive(direction, distance) { is_kicked_up(self, direction, distance, result) }
 
   // Whatever the rule of the wind says, dust only ever falls downwind, and on floor.
   claim every square: Square {
