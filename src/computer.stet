@@ -37,6 +37,7 @@ fn choose(edit solver: Solver, position: Position, skill: Skill, edit rng: rando
 // Returns those of the moves that look best with this skill's foresight.
 pub fn most_tempting(day: Day, position: Position, moves: [Move], skill: Skill) -> List<Move> {
   claim every move in result { moves.has(move) }
+  claim result.is_empty() == moves.is_empty()
 
   scored = moves.map(move => (move, -promise(day, position.after(day, move), skill.foresight - 1)))
   top = scored.map(((_, score)) => score).max()

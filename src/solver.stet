@@ -93,13 +93,23 @@ pub spec fn gives_nothing_away(day: Day, position: Position, move: Move) -> Bool
 
 pub fn Solver.best_moves(edit self, position: Position) -> List<Move> {
   claim every move in result { gives_nothing_away(@day, position, move) }
+  claim every move: Move {
+    if gives_nothing_away(@day, position, move) { result.has(move) }
+  }
+
+  claim result.is_empty() == position.is_over()
   claim @day == old @day
 
+  proof if not position.is_over() { some_move_gives_nothing_away(@day, position) }
   verdict = @verdict(position)
   var best = List<Move>()
-  for move in position.legal_moves(@day) {
+  moves = position.legal_moves(@day)
+  for at, move in moves {
     invariant @day == old @day
     invariant every kept in best { gives_nothing_away(@day, position, kept) }
+    invariant every tried in moves[..at] {
+      if gives_nothing_away(@day, position, tried) { best.has(tried) }
+    }
 
     next = position.after_if_legal(@day, move) else panic("a listed move is legal")
     if @verdict(next) == verdict { best.push(move) }
@@ -162,6 +172,30 @@ pub proof fn one_winner(day: Day, position: Position) {
       if is_legal(day, position, move) { not wins_after(day, position, move, mover) }
     } by {
       if position.after_if_legal(day, move) is some(next) { one_winner(day, next) }
+    }
+  }
+}
+
+// While the match is on, the mover can always keep what they have.
+proof fn some_move_gives_nothing_away(day: Day, position: Position) {
+  require not position.is_over()
+  claim any move: Move { gives_nothing_away(day, position, move) }
+
+  mover = position.mover()
+  one_winner(day, position)
+  prove every move: Move {
+    not (wins_after(day, position, move, :pip) and wins_after(day, position, move, :mo))
+  } by {
+    if position.after_if_legal(day, move) is some(next) { one_winner(day, next) }
+  }
+
+  if forces_win(day, position, mover) {
+    prove any move: Move { wins_after(day, position, move, mover) }
+  } else if forces_win(day, position, mover.rival()) {
+    prove gives_nothing_away(day, position, :park)
+  } else {
+    prove any move: Move {
+      is_legal(day, position, move) and not wins_after(day, position, move, mover.rival())
     }
   }
 }
