@@ -1,8 +1,8 @@
 // The computer's rovers.
 import random
 import ./duel { Duel }
-import ./rules { Day, Move, Position }
-import ./solver { Solver }
+import ./rules { Day, Move, Player, Position, is_legal, sunset }
+import ./solver { Solver, forces_win, gives_nothing_away }
 
 // `foresight` is how many turns the rover looks ahead, counting its rival's. A perfect rover asks
 // the solver first, and uses its foresight only to choose among the best moves.
@@ -15,18 +15,38 @@ pub table Skill | foresight: Int {
 // Plays the rest of the match. The generator chooses among moves that look equally good.
 pub fn finish(edit duel: Duel, pip: Skill, mo: Skill, edit rng: random.Rng) {
   claim duel.now().is_over()
+  claim duel.continues(old duel)
+  claim terminates
+
+  // A perfect rover wins if it could force a win, and only loses if its rival could.
+  claim if pip == :perfect { is_no_worse(duel.day, (old duel).now(), duel.now(), :pip) }
+  claim if mo == :perfect { is_no_worse(duel.day, (old duel).now(), duel.now(), :mo) }
 
   var solver = Solver(duel.day)
   while not duel.now().is_over() {
+    invariant solver.day == duel.day and duel.continues(old duel)
+    invariant if pip == :perfect { is_no_worse(duel.day, (old duel).now(), duel.now(), :pip) }
+    invariant if mo == :perfect { is_no_worse(duel.day, (old duel).now(), duel.now(), :mo) }
+    decreases sunset - duel.now().turns_played
+
     skill = if duel.now().mover() == :pip { pip } else { mo }
-    duel.play(choose(edit solver, duel.now(), skill, edit rng)) catch _ {
-      panic("the computer only chooses legal moves")
-    }
+    move = choose(edit solver, duel.now(), skill, edit rng)
+    proof no_move_helps_its_mover(duel.day, duel.now(), move)
+    duel.play(move) catch _ { panic("the computer only chooses legal moves") }
   }
+}
+
+// Whether the player has kept any forced win that they had, and hasn't handed their rival one.
+pub spec fn is_no_worse(day: Day, before: Position, after: Position, player: Player) -> Bool {
+  (if forces_win(day, before, player) { forces_win(day, after, player) })
+    and (if forces_win(day, after, player.rival()) { forces_win(day, before, player.rival()) })
 }
 
 fn choose(edit solver: Solver, position: Position, skill: Skill, edit rng: random.Rng) -> Move {
   require not position.is_over()
+  claim is_legal(solver.day, position, result)
+  claim if skill == :perfect { gives_nothing_away(solver.day, position, result) }
+  claim solver.day == old solver.day
 
   day = solver.day
   moves = if skill == :perfect { solver.best_moves(position) } else { position.legal_moves(day) }
@@ -48,7 +68,9 @@ pub fn most_tempting(day: Day, position: Position, moves: [Move], skill: Skill) 
 const winning_promise = 100
 
 // Returns how much cleaner than its rival the mover can expect to be, some turns from now.
-fn promise(day: Day, position: Position, turns: Int) -> Int {
+fn promise(day: Day, position: Position, turns: Size) -> Int {
+  decreases turns
+
   mover = position.mover()
 
   // Only the rover that has just moved can have won, and sooner is better.
@@ -59,4 +81,11 @@ fn promise(day: Day, position: Position, turns: Int) -> Int {
 
   position.legal_moves(day).map(move => -promise(day, position.after(day, move), turns - 1)).max()
     else panic("a rover can always park")
+}
+
+// The verdict already counts on the mover's best move, so no move leaves their rival worse off.
+proof fn no_move_helps_its_mover(day: Day, position: Position, move: Move) {
+  require is_legal(day, position, move)
+  claim position.after_if_legal(day, move) is some(next)
+    and is_no_worse(day, position, next, position.mover().rival())
 }

@@ -20,10 +20,18 @@ pub fn Duel.new(day: Day, start: Position) -> Duel { Duel { day, positions: [sta
 
 pub fn Duel.now(self) -> Position { @positions[@moves.size] }
 
+// Whether this is the same match as `earlier`, with any later moves added.
+pub spec fn Duel.continues(self, earlier: Duel) -> Bool {
+  @day == earlier.day
+    and earlier.moves.is_prefix_of(@moves)
+    and earlier.positions.is_prefix_of(@positions)
+}
+
 // Fails with the Refusal if the move is illegal.
 pub fn Duel.play(edit self, move: Move) {
   claim succeeds == is_legal(@day, (old self).now(), move)
   claim @moves == if succeeds { old @moves + [move] } else { old @moves }
+  claim @continues(old self)
 
   if @now().refusal(@day, move) is some(refusal) { fail refusal }
   @positions.push(@now().after_if_legal(@day, move) else panic("the move wasn't refused"))
