@@ -66,8 +66,25 @@ pub spec fn is_last_chance(duel: Duel, blunder: Blunder) -> Bool {
 
 // Returns the rest of the match as it might have gone: the escape, and then best play by both.
 pub fn Blunder.what_if(self, duel: Duel) -> Duel {
+  claim result.day == duel.day and result.positions[0] == duel.positions[@at]
+  claim result.moves.first() == @escape
+  claim result.now().is_over()
+  claim every player: Player {
+    (result.now().ending() == :won(player))
+      == wins_after(duel.day, duel.positions[@at], @escape, player)
+  }
+
   var line = Duel(duel.day, duel.positions[@at]), rng = random.new(0)
   line.play(@escape) catch _ { panic("an escape is legal") }
   computer.finish(edit line, :perfect, :perfect, edit rng)
   line
+}
+
+// The line that's shown after an escape ends as was promised, and never in the loser's defeat.
+pub proof fn the_escape_saves_the_loser(duel: Duel) {
+  claim if find_blunder(duel) returns some(blunder) {
+    if blunder.what_if(duel) returns line {
+      line.now().ending() == blunder.missed and line.now().ending() != :won(blunder.loser.rival())
+    }
+  }
 }
