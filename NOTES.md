@@ -19,8 +19,8 @@
 7. The same seed and moves always give the same comic, and it shows what really happened.
 
 ## Other rules
-- Every dealt day is a draw with best play, so every defeat has a flag. Each rover also has a losing
-  move on its first turn.
+- Every dealt day is a draw with best play, so every defeat has a flag. Pip also has a losing move on
+  its first turn, and so has Mo, unless Pip has just played one.
 - A draw or an unfinished match has no flag, even if someone missed a win.
 - The flag stands on the square where the loser began the fatal turn.
 - Getting spotless on turn 14 wins, and isn't a draw.

@@ -1,7 +1,7 @@
 // The computer's rovers.
 import random
 import ./duel { Duel }
-import ./rules { Day, Move, Player, Position, is_legal, sunset }
+import ./rules { Day, Move, Player, Position, TurnCount, is_legal, sunset }
 import ./solver { Solver, forces_win, gives_nothing_away }
 
 // `foresight` is how many turns the rover looks ahead, counting its rival's. A perfect rover asks
@@ -56,6 +56,7 @@ fn choose(edit solver: Solver, position: Position, skill: Skill, edit rng: rando
 
 // Returns those of the moves that look best with this skill's foresight.
 pub fn most_tempting(day: Day, position: Position, moves: [Move], skill: Skill) -> List<Move> {
+  proved require every move in moves { is_legal(day, position, move) }
   claim every move in result { moves.has(move) }
   claim result.is_empty() == moves.is_empty()
 
@@ -68,7 +69,8 @@ pub fn most_tempting(day: Day, position: Position, moves: [Move], skill: Skill) 
 const winning_promise = 100
 
 // Returns how much cleaner than its rival the mover can expect to be, some turns from now.
-fn promise(day: Day, position: Position, turns: Size) -> Int {
+fn promise(day: Day, position: Position, turns: TurnCount) -> Int {
+  claim result.abs() <= winning_promise + turns
   decreases turns
 
   mover = position.mover()
@@ -79,7 +81,10 @@ fn promise(day: Day, position: Position, turns: Size) -> Int {
     return position.rover(mover.rival()).dust - position.rover(mover).dust
   }
 
-  position.legal_moves(day).map(move => -promise(day, position.after(day, move), turns - 1)).max()
+  moves = position.legal_moves(day)
+  prove moves.has(:park)
+  prove every move in moves { position.allows(day, move) }
+  moves.map(move => -promise(day, position.after(day, move), turns - 1)).max()
     else panic("a rover can always park")
 }
 

@@ -2,14 +2,24 @@
 import random
 import ./crater { Direction, Site }
 import ./duel { Duel }
-import ./rules { Day, Gust, Player, Position, sunset }
-import ./solver { Solver, forces_win }
+import ./rules { Day, Gust, Move, Player, Position, starting_dust, sunset }
+import ./solver { Solver, is_level, wins_after }
 
 // Returns a match that hasn't begun. Most random days favor one rover, so it keeps dealing until it
 // has one that's a draw with best play.
 pub fn fair_start(site: Site, edit rng: random.Rng) -> Duel {
   // Nobody has lost before they've moved.
-  claim every player: Player { not forces_win(result.day, result.now(), player) }
+  claim result.moves.is_empty() and is_level(result.day, result.now())
+
+  // It's dawn in the site's crater. Pip goes first, and the rovers are on the floor, equally dusty.
+  claim result.day.crater == site.crater()
+  claim result.now().turns_played == 0 and result.now().mover() == :pip
+  claim every player: Player {
+    rover = result.now().rover(player)
+    rover.dust == starting_dust and result.day.crater.at(rover.square) == :floor
+  }
+
+  claim both_can_lose(result.day, result.now())
 
   crater = site.crater()
   loop {
@@ -21,16 +31,48 @@ pub fn fair_start(site: Site, edit rng: random.Rng) -> Duel {
   }
 }
 
+// The mover has a losing move. So has their rival, after any move that keeps the match level.
+pub spec fn both_can_lose(day: Day, start: Position) -> Bool {
+  has_a_losing_move(day, start) and every move: Move {
+    if start.after_if_legal(day, move) is some(next) and is_level(day, next) {
+      has_a_losing_move(day, next)
+    }
+  }
+}
+
+pub spec fn has_a_losing_move(day: Day, position: Position) -> Bool {
+  any move: Move { wins_after(day, position, move, position.mover().rival()) }
+}
+
 // Many days are fair only because nobody has time to get clean. On a tense one, each rover can go
 // wrong on its very first turn.
 fn is_tense(edit solver: Solver, start: Position) -> Bool {
+  claim if result and is_level(old solver.day, start) { both_can_lose(old solver.day, start) }
+
   day = solver.day
-  can_go_wrong(edit solver, start)
-    and solver.best_moves(start).all(move => can_go_wrong(edit solver, start.after(day, move)))
+  if not can_go_wrong(edit solver, start) { return false }
+  best = solver.best_moves(start)
+  for at, move in best {
+    invariant solver.day == day
+    invariant every tried in best[..at] {
+      if start.after_if_legal(day, tried) is some(next) and is_level(day, next) {
+        has_a_losing_move(day, next)
+      }
+    }
+
+    next = start.after_if_legal(day, move) else panic("a best move is legal")
+    if not can_go_wrong(edit solver, next) { return false }
+  }
+
+  true
 }
 
 fn can_go_wrong(edit solver: Solver, position: Position) -> Bool {
-  solver.best_moves(position).size < position.legal_moves(solver.day).size
+  claim if result and is_level(solver.day, position) { has_a_losing_move(solver.day, position) }
+  claim solver.day == old solver.day
+
+  best = solver.best_moves(position)
+  position.legal_moves(solver.day).any(move => not best.has(move))
 }
 
 // The wind holds for about one turn in three, and otherwise swings to a new direction.

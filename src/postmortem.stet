@@ -3,7 +3,7 @@ import random
 import ./computer
 import ./duel { Duel }
 import ./rules { Ending, Move, Player, is_legal }
-import ./solver { Solver, forces_win, one_move_settles, wins_after }
+import ./solver { Solver, forces_win, is_level, one_move_settles, wins_after }
 
 // `at` is the index of the move that lost, and `escape` is one that wouldn't have. With best
 // play, the escape leads to the ending `missed`.
@@ -27,6 +27,9 @@ pub fn find_blunder(duel: Duel) -> Blunder? {
   claim if result is none and duel.now().ending() is some(:won(winner)) {
     is_decided_from(duel, winner, 0)
   }
+
+  claim never panics except ["deep recursion"]
+  claim terminates
 
   some(:won(winner)) = duel.now().ending() else return none
   var solver = Solver(duel.day)
@@ -87,4 +90,10 @@ pub proof fn the_escape_saves_the_loser(duel: Duel) {
       line.now().ending() == blunder.missed and line.now().ending() != :won(blunder.loser.rival())
     }
   }
+}
+
+// A match that began level has a blunder exactly when it has a loser.
+pub proof fn every_defeat_has_a_flag(duel: Duel) {
+  require is_level(duel.day, duel.positions[0])
+  claim (find_blunder(duel) is not none) == (duel.now().ending() is some(:won(_)))
 }

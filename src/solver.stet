@@ -30,6 +30,11 @@ pub spec fn wins_after(day: Day, position: Position, move: Move, player: Player)
   position.after_if_legal(day, move) is some(next) and forces_win(day, next, player)
 }
 
+// Whether it's a draw with best play.
+pub spec fn is_level(day: Day, position: Position) -> Bool {
+  every player: Player { not forces_win(day, position, player) }
+}
+
 // A Solver is for one day, and remembers its answers.
 pub type Solver { pub readonly day: Day, known: Map<(Position, Player), Bool> }
   claim every key, wins in @known { wins == forces_win(@day, key.0, key.1) }
