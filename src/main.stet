@@ -58,9 +58,18 @@ type BadMove { turn: Int, word: Text, reason: Text }
 
 // Deals the day, and plays the supplied moves on it.
 fn Options.replay(self, words: [Text]) -> Duel {
+  // No move is skipped, changed or added.
+  claim if succeeds {
+    result.moves.size == words.size
+      and every i in 0..words.size { notation.read(words[i]) == result.moves[i] }
+  }
+
   var rng = generator(@seed, :day)
   var duel = deal.fair_start(@site(), edit rng)
   for at, word in words {
+    invariant duel.moves.size == at
+    invariant every i in 0..at { notation.read(words[i]) == duel.moves[i] }
+
     move = notation.read(word) else fail BadMove {
       turn: at + 1,
       word,
@@ -80,7 +89,17 @@ fn Options.publish(self, duel: Duel, out: cli.File?) {
   io.write_stdout(commentary.story(duel))
 }
 
-fn run(options: Options) {
+// It can't read the clock, a file or fresh random numbers, so a command always gives the same
+// comic.
+fn run(options: Options) uses files, Stdout {
+  claim never uses files except [io.save_or_print]
+  claim never uses Stdout except [io.save_or_print, io.write_stdout]
+
+  // Nothing is saved or printed until the supplied moves have all been accepted.
+  claim before io.save_or_print(_, _) { Options.replay returned _ }
+  claim before io.write_stdout(_) { Options.replay returned _ }
+  claim if succeeds { Options.replay never failed }
+
   match options.command {
     :play(moves, play) => options.publish(options.replay(moves), play.out)
     :watch(moves, watch) => {

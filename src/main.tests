@@ -1,5 +1,5 @@
 // These tests run the real main on a simulated machine.
-import server/scenarios { CommandResult, read_file, run_command }
+import server/scenarios { CommandResult, read_file, run_command, write_file }
 
 fn with_tool(scene: fn()) { scenarios.run(main, autostart: false, scene) }
 
@@ -39,6 +39,29 @@ test "a comic that can't be saved is reported, and a bad move saves nothing" wit
     unsaved = on_day_1("play -o missing/comic.svg")
     expect unsaved.exit_code == 3 and unsaved.stdout == "" and unsaved.stderr.contains("missing")
     expect on_day_1("play zz -o comic.svg").exit_code == 1 and read_file("comic.svg") is none
+  })
+}
+
+test "a comic replaces the file that's there, unless a move is bad" with scenarios {
+  command = each("play", "watch")
+  bad_moves = each("e1 zz", "e1 e6 park", "{first_match} park")
+  with_tool(() => {
+    older = "an older, longer comic\n".repeat(10_000)
+    write_file("comic.svg", older)
+    refused = on_day_1("{command} {bad_moves} -o comic.svg")
+    expect refused.exit_code == 1 and refused.stdout == "" and read_file("comic.svg") == older
+
+    _ = story("{command} e1")
+    expect read_file("comic.svg") == on_day_1("{command} e1").stdout
+  })
+}
+
+test "the title names the crater and the seed, which is 45 unless it's given" with scenarios {
+  with_tool(() => {
+    expect run_command("play") == run_command("play --seed 45")
+    expect run_command("play").stdout
+      .contains("<title>Eat My Dust, in the Pudding Bowl, on day 45<")
+    expect on_day_1("play --crater twins").stdout.contains(", in Twin Pebbles, on day 1</text>")
   })
 }
 
