@@ -1,6 +1,7 @@
-import ./crater { Site }
+import ./crater { Crater, Site, squares }
+import ./reader { Page }
 import ./rules { total_dust }
-import ./scenes { random_duel }
+import ./scenes { random_duel, sample_count }
 
 fn panels_of(svg: Str) -> List<Str> {
   var parts = svg.split_text("<g class=\"panel\"").list()
@@ -50,4 +51,46 @@ test "the flag stands where the loser threw it away, and the escape follows it" 
   }
 
   expect panels[panels.size - 2].contains(scene.turn(played.day, before, blunder.escape).text())
+}
+
+// One of the sample matches, and what its reader sees.
+fn sample(number: Int) -> (Duel, Page) {
+  (site, played) = scenes.sample(number)
+  (played, reader.read(draw(played, site, u64(number))))
+}
+
+// What a reader should see of a position, in the phrases of `View.pieces`.
+fn pieces_of(crater: Crater, position: Position) -> List<Text> {
+  var pieces = List<Text>()
+  for player in Player.all {
+    pieces.push("{player} on {position.rover(player).square.label()}")
+    pieces.grow_by(position.rover(player).dust, "lump on {player}")
+  }
+
+  for square in squares {
+    if crater.at(square) == :rock { pieces.push("rock on {square.label()}") }
+    pieces.grow_by(position.fallen_on(square), "lump on {square.label()}")
+  }
+
+  pieces.sorted()
+}
+
+test "the crater is drawn as a map, with north at the top and no tiles on the rim" {
+  site = each(Site.all)
+  tiles = reader.read(draw(random_duel(site, 0), site, 0)).tiles
+  inside = squares.filter(square => site.crater().at(square) != :rim)
+  expect tiles.keys() == inside.map(square => square.label())
+  for label, tile in tiles {
+    for other_label, other in tiles {
+      expect (tile.x < other.x) == (label[0] < other_label[0])
+      expect (tile.y < other.y) == (label[1] < other_label[1])
+    }
+  }
+}
+
+test "every rock, rover and lump is drawn where it was after that turn" {
+  (played, page) = sample(each(0..sample_count))
+  for at, position in played.positions {
+    expect page.panels[at].pieces() == pieces_of(played.day.crater, position)
+  }
 }

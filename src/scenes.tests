@@ -39,3 +39,16 @@ pub fn random_duel(site: Site, seed: u64) -> Duel {
 
   played
 }
+
+pub const sample_count = 40
+
+// The matches whose comics are read back. Every eighth one stops early, and the first has no moves.
+pub fn sample(number: Int) -> (Site, Duel) {
+  site = Site.all[number % Site.all.size]
+  whole = random_duel(site, u64(number))
+  if number % 8 > 0 { return (site, whole) }
+
+  var unfinished = Duel(whole.day, whole.positions[0])
+  for move in whole.moves.first_items(number / 8) { unfinished.play(move) }
+  (site, unfinished)
+}
