@@ -1,6 +1,6 @@
-import ./crater { Crater, Site, squares }
-import ./reader { Page }
-import ./rules { total_dust }
+import ./crater { Crater, Direction, Site, squares }
+import ./reader { Page, View }
+import ./rules { Move, total_dust }
 import ./scenes { random_duel, sample_count }
 
 fn panels_of(svg: Str) -> List<Str> {
@@ -93,4 +93,71 @@ test "every rock, rover and lump is drawn where it was after that turn" {
   for at, position in played.positions {
     expect page.panels[at].pieces() == pieces_of(played.day.crater, position)
   }
+}
+
+fn badge(player: Player, gust: Gust) -> Text { "{player}: {gust.toward} {gust.strength}" }
+
+test "the forecast shows each turn's gust, in the color of the rover whose turn it is" {
+  (played, page) = sample(each(0..Site.all.size))
+  players: List<Player> = [:pip, :mo]
+  expect reader.gusts(page.header) == List.filled_by(
+    played.day.forecast.size,
+    turn => badge(players[turn % 2], played.day.forecast[turn]),
+  )
+}
+
+// What a move should leave in its picture, in the phrases of `View.marks`. It goes by what changed
+// between the positions, and not by commentary's account of the move.
+fn marks_of(day: Day, before: Position, move: Move) -> List<Text> {
+  (after, mover) = (before.after(day, move), before.mover())
+  (from, to) = (before.rover(mover).square, after.rover(mover).square)
+  var marks = List<Text>()
+  for player in Player.all {
+    if after.rover(player).dust > before.rover(player).dust { marks.push("splat on {player}") }
+  }
+
+  for square in squares {
+    if after.fallen_on(square) < before.fallen_on(square) { marks.push("puff on {square.label()}") }
+  }
+
+  match move {
+    :park => {
+      marks.push("breeze blowing {before.gust(day).toward}")
+      if before.flight(day) == :bounced { marks.push("splat on {mover}") }
+    }
+    :drive(direction, _) => {
+      marks.push("tracks from {from.label()} to {to.label()}")
+      marks.push("{mover}'s arrow from {from.label()}, pointing {direction}")
+    }
+  }
+
+  marks.sorted()
+}
+
+fn expect_turn(panel: View, day: Day, before: Position, move: Move) {
+  expect panel.marks() == marks_of(day, before, move)
+  expect reader.gusts(panel.shapes)
+    == if move == :park { [badge(before.mover(), before.gust(day))] } else { [] }
+}
+
+test "a turn's panel shows the way that the wind blew or the rover drove, and who got dustier" {
+  (played, page) = sample(each(0..sample_count))
+  expect page.panels[0].marks().is_empty()
+  for at, move in played.moves {
+    expect_turn(page.panels[at + 1], played.day, played.positions[at], move)
+  }
+}
+
+test "the samples have every kind of turn in every direction" {
+  var kinds = Set<(commentary.Event, Direction)>()
+  for number in 0..sample_count {
+    (_, played) = scenes.sample(number)
+    for at, move in played.moves {
+      before = played.positions[at]
+      way = if move is :drive(direction, _) { direction } else { before.gust(played.day).toward }
+      kinds.add((commentary.event(played.day, before, move), way))
+    }
+  }
+
+  expect kinds.size == commentary.Event.all.size * Direction.all.size
 }

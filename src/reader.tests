@@ -83,3 +83,55 @@ pub fn View.pieces(self) -> List<Text> {
 
   seen.sorted()
 }
+
+// The compass point that a step on the page is nearest to.
+fn bearing(step: Spot) -> Str {
+  if step.x.abs() > step.y.abs() {
+    if step.x > 0.0 { "east" } else { "west" }
+  } else {
+    if step.y > 0.0 { "south" } else { "north" }
+  }
+}
+
+// An arrow ends in one of these heads, which point along its own x axis.
+fn is_arrow(shape: Shape) -> Bool {
+  ["l7 7l-7 7", "l10 9l-10 9"].any(head => shape.attribute("d").ends_with(head))
+}
+
+// Lists the badges for gusts from left to right, in phrases such as "mo: north 2".
+pub fn gusts(shapes: [Shape]) -> List<Text> {
+  arrows = shapes.filter(shape => is_arrow(shape) and shape.attribute("stroke") == "#fff")
+  arrows.sorted_by(arrow => arrow.at().x).map(arrow => {
+    dots = shapes.count(dot => {
+      dot.name == "circle" and owner(dot) == owner(arrow) and dot.at().distance(arrow.at()) < 24.0
+    })
+
+    "{owner(arrow) else "nobody"}: {bearing(arrow.frame.axis)} {dots}"
+  })
+}
+
+// Lists what a move has left in the picture, in sorted phrases such as "tracks from a1 to c1".
+pub fn View.marks(self) -> List<Text> {
+  var seen = List<Text>()
+  for shape in @foreground() {
+    heading = bearing(shape.frame.axis)
+    if shape.name == "#breeze" { seen.push("breeze blowing {heading}") }
+    if shape.name == "#puff" { seen.push("puff on {@place(shape.at())}") }
+    if shape.name == "#face-splatted" { seen.push("splat on {owner(shape) else "nobody"}") }
+    if is_arrow(shape) and shape.attribute("stroke") == "currentColor" {
+      seen.push(
+        "{owner(shape) else "nobody"}'s arrow from {@place(shape.at())}, pointing {heading}"
+      )
+    }
+
+    // Tracks are dashed lines along their own x axis.
+    if shape.attribute("stroke-dasharray") == "4 4" {
+      length = svg.number(shape.attribute("d").cut_last('H').1 else "")
+      seen.push("tracks from {@place(shape.at())} to {@place(shape.frame.place(length, 0.0))}")
+    }
+  }
+
+  var sorted = seen.sorted()
+  sorted.dedup()
+  sorted
+}
