@@ -134,7 +134,12 @@ fn marks_of(day: Day, before: Position, move: Move) -> List<Text> {
   marks.sorted()
 }
 
+fn scores_of(position: Position) -> List<Text> {
+  ["pip: Pip {position.pip.dust}", "mo: Mo {position.mo.dust}"]
+}
+
 fn expect_turn(panel: View, day: Day, before: Position, move: Move) {
+  expect panel.scores() == scores_of(before.after(day, move))
   expect panel.marks() == marks_of(day, before, move)
   expect reader.gusts(panel.shapes)
     == if move == :park { [badge(before.mover(), before.gust(day))] } else { [] }
@@ -145,6 +150,79 @@ test "a turn's panel shows the way that the wind blew or the rover drove, and wh
   expect page.panels[0].marks().is_empty()
   for at, move in played.moves {
     expect_turn(page.panels[at + 1], played.day, played.positions[at], move)
+  }
+}
+
+test "each caption tells its own turn, in full" {
+  (played, page) = sample(each(0..sample_count))
+  for at, move in played.moves {
+    expect page.panels[at + 1].caption()
+      == "{at + 1}. {commentary.turn(played.day, played.positions[at], move)}"
+  }
+}
+
+fn expect_close_up(panel: View, end: Position) {
+  expect panel.scores() == scores_of(end)
+  expect panel.pieces().count(piece => piece == "lump on the plain") == end.fallen.sum()
+  for player in Player.all {
+    props = panel.props_at(player.name)
+    expect props.has("#head-{player}")
+    expect props.count(name => name == "#lump") == end.rover(player).dust
+    expect props.has("#calling-home") == (end.ending() == :won(player))
+    expect props.has("#sulking") == (end.ending() == :won(player.rival()))
+    expect props.has("#snoring") == (end.ending() == :draw)
+  }
+}
+
+test "the close-up shows how the match ended" {
+  (played, page) = sample(each(0..sample_count))
+  panel = page.panels[played.positions.size]
+  expect_close_up(panel, played.now())
+  expect panel.caption() == commentary.ending(played.now())
+}
+
+test "the solver's row shows the last chance, the escape, and the ending that it leads to" {
+  (played, page) = sample(each(0..sample_count))
+  row = page.panels[played.positions.size + 1..]
+  blunder = postmortem.find_blunder(played) else {
+    expect row.is_empty()
+    return
+  }
+
+  [flagged, escape, ending] = row else panic("the row has three panels")
+  (day, before) = (played.day, played.positions[blunder.at])
+  expect flagged.pieces() == pieces_of(day.crater, before) and flagged.scores() == scores_of(before)
+  expect flagged.caption() == commentary.blunder(played, blunder)
+  expect reader.gusts(flagged.shapes) == [badge(blunder.loser, before.gust(day))]
+  for panel in [flagged, page.panels[blunder.at + 1]] {
+    expect panel.props("#flag").map(flag => panel.place(flag.at()))
+      == [before.rover(blunder.loser).square.label()]
+  }
+
+  expect escape.pieces() == pieces_of(day.crater, before.after(day, blunder.escape))
+  expect escape.caption() == commentary.escape(blunder)
+  expect_turn(escape, day, before, blunder.escape)
+
+  // A reader who plays the moves in the last caption reaches the ending in the picture.
+  words =
+    ending.caption().strip_prefix("It could have gone: ") else panic("the caption has no moves")
+  var line = Duel(day, before)
+  for word in words.words() { line.play(notation.read(word) else panic("not a move")) }
+  expect line.moves[0] == blunder.escape and line.now().ending() == blunder.missed
+  expect_close_up(ending, line.now())
+}
+
+test "the samples have every ending, and escapes that park, drive, win and draw" {
+  matches = List.filled_by(sample_count, number => scenes.sample(number).1)
+  expect Set.of(matches.map(played => played.now().ending())).size == 4
+
+  blunders = matches.filter_map(played => postmortem.find_blunder(played))
+  for loser in Player.all {
+    own = blunders.filter(blunder => blunder.loser == loser)
+    expect own.any(blunder => blunder.escape == :park)
+      and own.any(blunder => blunder.escape != :park)
+    expect own.any(blunder => blunder.missed == :draw)
+      and own.any(blunder => blunder.missed == :won(loser))
   }
 }
 

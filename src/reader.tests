@@ -135,3 +135,31 @@ pub fn View.marks(self) -> List<Text> {
   sorted.dedup()
   sorted
 }
+
+// The words in the caption, without the rovers' scores.
+pub fn View.caption(self) -> Text {
+  strip = @shapes.find_last_where(shape => shape.attribute("fill") == "#fbf1dc")
+    else panic("a panel has no strip for its caption")
+  @shapes[strip..]
+    .filter(shape => shape.name == "text" and shape.within == ["panel"])
+    .map(line => line.words)
+    .join(" ")
+}
+
+// The scores beside the caption, in phrases such as "pip: Pip 4".
+pub fn View.scores(self) -> List<Text> {
+  @shapes
+    .filter(shape => shape.name == "text" and shape.attribute("font-weight") == "bold")
+    .map(score => "{owner(score) else "nobody"}: {score.words}")
+}
+
+// The names of the props that make up a rover, and those that go around it.
+pub fn View.props_at(self, rover: Str) -> List<Text> {
+  chassis =
+    @props("#chassis").first_where(shape => owner(shape) == rover) else panic("a rover is missing")
+  @foreground()
+    .filter(
+      shape => shape.name.starts_with("#") and (owner(shape) == rover or shape.at() == chassis.at())
+    )
+    .map(shape => shape.name)
+}

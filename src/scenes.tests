@@ -40,7 +40,7 @@ pub fn random_duel(site: Site, seed: u64) -> Duel {
   played
 }
 
-pub const sample_count = 40
+pub const sample_count = 100
 
 // The matches whose comics are read back. Every eighth one stops early, and the first has no moves.
 pub fn sample(number: Int) -> (Site, Duel) {

@@ -84,7 +84,7 @@ fn read_tag(tag: Str, words: Str, outer: Frame, groups: [Text]) -> Shape {
     attributes,
     frame: Frame { ..frame, origin },
     within: groups + labels.words().map(word => Text(word)),
-    words,
+    words: words.replace("&#39;", "'"),
   }
 }
 
