@@ -1,7 +1,9 @@
 import ./crater { Crater, Direction, Site, squares }
 import ./reader { Page, View }
-import ./rules { Move, total_dust }
+import ./rules { Flight, Move, total_dust }
 import ./scenes { random_duel, sample_count }
+import ./sulks { Cue }
+import ./svg
 
 fn panels_of(svg: Str) -> List<Str> {
   var parts = svg.split_text("<g class=\"panel\"").list()
@@ -134,6 +136,32 @@ fn marks_of(day: Day, before: Position, move: Move) -> List<Text> {
   marks.sorted()
 }
 
+// Crumbs are rounded to whole pixels, which can move a trail's ends by 8 each way. A square is 60.
+const rounding = 16.0
+
+fn expect_trail(panel: View, flight: Flight?, mover: Player, gust: Gust) {
+  trail = panel.trail()
+  expect trail.is_empty() == (flight is none or flight == :sheltered)
+  if trail.is_empty() { return }
+
+  (start, end) = reader.ends_of(trail)
+  solar_panels = panel.props("#solar-panel").filter(shape => reader.owner(shape) == mover.name)
+  deck = svg.middle(solar_panels.map(shape => shape.at()))
+  expect start.distance(deck) < rounding
+  landed = if flight is some(:fell(square)) {
+    panel.props("#lump").filter(lump => panel.place(lump.at()) == square.label())
+  } else {
+    panel.props("#face-splatted")
+  }
+
+  expect landed.any(shape => shape.at().distance(end) < rounding)
+
+  // A lump that bounces loops out downwind, and comes back.
+  if flight == :bounced {
+    expect reader.bearing(svg.middle(trail).minus(deck)) == gust.toward.name
+  }
+}
+
 fn scores_of(position: Position) -> List<Text> {
   ["pip: Pip {position.pip.dust}", "mo: Mo {position.mo.dust}"]
 }
@@ -141,6 +169,12 @@ fn scores_of(position: Position) -> List<Text> {
 fn expect_turn(panel: View, day: Day, before: Position, move: Move) {
   expect panel.scores() == scores_of(before.after(day, move))
   expect panel.marks() == marks_of(day, before, move)
+  expect_trail(
+    panel,
+    if move == :park { before.flight(day) } else { none },
+    before.mover(),
+    before.gust(day),
+  )
   expect reader.gusts(panel.shapes)
     == if move == :park { [badge(before.mover(), before.gust(day))] } else { [] }
 }
@@ -161,6 +195,31 @@ test "each caption tells its own turn, in full" {
   }
 }
 
+// Whether the rover says one of its lines for this cue, or nothing if there's no cue.
+fn says(panel: View, player: Player, cue: Cue?) -> Bool {
+  words = panel.speech(player.name) else return cue is none
+  cue is some(topic) and (if player == :pip { topic.pip } else { topic.mo }).split('/').has(words)
+}
+
+table soundtrack(event: commentary.Event) -> (Str, Cue, Cue?) {
+  :sheltered => ("zzz", :sheltered, none)
+  :bounced   => ("BOING!", :bounced, :laughing)
+  :hit       => ("SPLAT!", :throwing, :pelted)
+  :fell      => ("plop", :shedding, none)
+  :drove     => ("vroom", :driving, none)
+  :kicked_up => ("FWUMP!", :kicking, :laughing)
+}
+
+test "a turn's noise and speech fit what happened, and who it happened to" {
+  (played, page) = sample(each(0..sample_count))
+  for at, move in played.moves {
+    (panel, before) = (page.panels[at + 1], played.positions[at])
+    (noise, remark, retort) = soundtrack(commentary.event(played.day, before, move))
+    expect panel.noises() == [noise]
+    expect says(panel, before.mover(), remark) and says(panel, before.mover().rival(), retort)
+  }
+}
+
 fn expect_close_up(panel: View, end: Position) {
   expect panel.scores() == scores_of(end)
   expect panel.pieces().count(piece => piece == "lump on the plain") == end.fallen.sum()
@@ -171,6 +230,8 @@ fn expect_close_up(panel: View, end: Position) {
     expect props.has("#calling-home") == (end.ending() == :won(player))
     expect props.has("#sulking") == (end.ending() == :won(player.rival()))
     expect props.has("#snoring") == (end.ending() == :draw)
+    expect says(panel, player, :winning) == (end.ending() == :won(player))
+    expect says(panel, player, :losing) == (end.ending() == :won(player.rival()))
   }
 }
 
@@ -202,6 +263,7 @@ test "the solver's row shows the last chance, the escape, and the ending that it
   expect escape.pieces() == pieces_of(day.crater, before.after(day, blunder.escape))
   expect escape.caption() == commentary.escape(blunder)
   expect_turn(escape, day, before, blunder.escape)
+  expect says(flagged, blunder.loser, :regretting) and says(escape, blunder.loser, :escaping)
 
   // A reader who plays the moves in the last caption reaches the ending in the picture.
   words =
@@ -210,6 +272,33 @@ test "the solver's row shows the last chance, the escape, and the ending that it
   for word in words.words() { line.play(notation.read(word) else panic("not a move")) }
   expect line.moves[0] == blunder.escape and line.now().ending() == blunder.missed
   expect_close_up(ending, line.now())
+}
+
+test "the panels are in reading order, on the page and clear of each other" {
+  (_, page) = sample(each(0..sample_count))
+  [_, _, width, height] = page.header[0].attribute("viewBox").words().map(word => svg.number(word))
+    else panic("the page has no size")
+  corners = page.panels.map(panel => panel.corners())
+  for at, (top_left, bottom_right) in corners {
+    expect 0.0 <= top_left.x < bottom_right.x <= width and bottom_right.y <= height
+    expect page.header.all(shape => shape.within.has("crater") or shape.at().y < top_left.y)
+    for (earlier_top_left, earlier_bottom_right) in corners[..at] {
+      is_beside = top_left.y == earlier_top_left.y and top_left.x > earlier_bottom_right.x
+      expect is_beside or top_left.y > earlier_bottom_right.y
+    }
+  }
+}
+
+// A browser silently leaves out a prop that isn't there.
+test "every prop that's used is modeled, just once" {
+  (_, page) = sample(each(0..sample_count))
+  shapes = page.header + page.panels.flat_map(panel => panel.shapes)
+  ids = shapes.filter_map(shape => shape.attributes.get("id").map(id => "#{id}"))
+  modeled = Set.of(ids)
+  expect modeled.size == ids.size
+  for shape in shapes {
+    if shape.name.starts_with("#") { expect modeled.has(shape.name) }
+  }
 }
 
 test "the samples have every ending, and escapes that park, drive, win and draw" {

@@ -85,7 +85,7 @@ pub fn View.pieces(self) -> List<Text> {
 }
 
 // The compass point that a step on the page is nearest to.
-fn bearing(step: Spot) -> Str {
+pub fn bearing(step: Spot) -> Str {
   if step.x.abs() > step.y.abs() {
     if step.x > 0.0 { "east" } else { "west" }
   } else {
@@ -162,4 +162,51 @@ pub fn View.props_at(self, rover: Str) -> List<Text> {
       shape => shape.name.starts_with("#") and (owner(shape) == rover or shape.at() == chassis.at())
     )
     .map(shape => shape.name)
+}
+
+// The crumbs that a flying lump leaves, from the smallest and oldest to the largest.
+pub fn View.trail(self) -> List<Spot> {
+  @foreground()
+    .filter(shape => shape.name == "circle" and owner(shape) is none)
+    .sorted_by(crumb => svg.number(crumb.attribute("r")))
+    .map(crumb => crumb.at())
+}
+
+// Follows a trail to both of its ends. Its crumbs are evenly timed along a cubic curve, which
+// starts two steps before the first of them and ends one step after the last.
+pub fn ends_of(trail: [Spot]) -> (Spot, Spot) {
+  last = trail.size - 1
+  (
+    next_on_curve(trail[6], trail[4], trail[2], trail[0]),
+    next_on_curve(trail[last - 3], trail[last - 2], trail[last - 1], trail[last]),
+  )
+}
+
+fn next_on_curve(a: Spot, b: Spot, c: Spot, d: Spot) -> Spot {
+  Spot { x: 4.0 * (b.x + d.x) - 6.0 * c.x - a.x, y: 4.0 * (b.y + d.y) - 6.0 * c.y - a.y }
+}
+
+// The words in a rover's speech bubble, or none if it's silent.
+pub fn View.speech(self, rover: Str) -> Text? {
+  @foreground()
+    .first_where(
+      shape => shape.name == "text"
+        and owner(shape) == rover
+        and shape.attribute("font-size") == "14"
+    )
+    .map(text => Text(text.words))
+}
+
+// The words that are lettered over the picture.
+pub fn View.noises(self) -> List<Text> {
+  @foreground().filter(shape => shape.within.has("noise")).map(shape => shape.words)
+}
+
+// The panel's top left corner and its bottom right one.
+pub fn View.corners(self) -> (Spot, Spot) {
+  edge = @shapes.first_where(shape => shape.name == "rect") else panic("a panel has no frame")
+  (
+    edge.at(),
+    edge.frame.place(svg.number(edge.attribute("width")), svg.number(edge.attribute("height"))),
+  )
 }

@@ -9,6 +9,11 @@ pub fn Spot.distance(self, other: Spot) -> F64 {
   ((@x - other.x).powi(2) + (@y - other.y).powi(2)).sqrt()
 }
 
+pub fn middle(spots: [Spot]) -> Spot {
+  count = F64(spots.size)
+  Spot { x: spots.sum(spot => spot.x) / count, y: spots.sum(spot => spot.y) / count }
+}
+
 // Where a shape's own 0, 0 is on the page, and what one step along its own x axis comes to.
 pub data Frame { origin: Spot = Spot { x: 0.0, y: 0.0 }, axis: Spot = Spot { x: 1.0, y: 0.0 } }
 
