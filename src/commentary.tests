@@ -1,4 +1,6 @@
-import ./scenes { dawn, steady_day }
+import ./crater { squares }
+import ./rules { Player }
+import ./scenes { dawn, sample_count, steady_day }
 
 fn played(map: Str, pip: Str, mo: Str, moves: Str) -> Duel {
   var record = Duel(steady_day(map, :east, 1), dawn(pip, mo))
@@ -62,4 +64,72 @@ test "the analysis rates every legal move" {
       e3    a forced win for Mo
 
     """
+}
+
+test "the board shows the position, and the gusts that are still to come" {
+  (_, duel) = scenes.sample(each(0..sample_count))
+  for position in duel.positions {
+    lines = board(duel.day, position).lines()
+    for square in squares {
+      shown = lines[1 + square.y].words().get(1 + square.x) else panic("a row is too short")
+      expect (shown == "P") == (square == position.pip.square)
+      expect (shown == "M") == (square == position.mo.square)
+      expect (shown == "o") == (duel.day.crater.at(square) == :rock)
+      expect (shown == "#") == (duel.day.crater.at(square) == :rim)
+      expect (shown.to_int() else 0) == position.fallen_on(square)
+    }
+
+    expect lines[5] == "Dust: Pip {position.pip.dust}, Mo {position.mo.dust}"
+    var forecast = "Forecast:"
+    for turn, gust in duel.day.forecast {
+      if turn >= position.turns_played {
+        forecast.add(" {gust.toward.name[..1].upper_ascii()}{gust.strength}")
+      }
+    }
+
+    expect lines.get(6) == if position.is_over() { none } else { forecast[..] }
+  }
+}
+
+test "a turn is told by what it really changed" {
+  (_, duel) = scenes.sample(each(0..sample_count))
+  for at, move in duel.moves {
+    (before, after) = (duel.positions[at], duel.positions[at + 1])
+    (mover, rival) = (before.mover(), before.mover().rival())
+    told = turn(duel.day, before, move)
+    expect told.starts_with(
+      if move is :drive(way, distance) {
+        "{mover.title} drives {distance} {way}"
+      } else {
+        "{mover.title} parks"
+      }
+    )
+
+    gained = after.rover(mover).dust - before.rover(mover).dust
+    expect told.contains(if gained > 0 { "kicks up {gained} lump" } else { "kicks up" })
+      == (gained > 0)
+    expect told.contains("lands on {rival.title}")
+      == (after.rover(rival).dust > before.rover(rival).dust)
+    for square in squares {
+      expect told.contains("falls on {square.label()}")
+        == (after.fallen_on(square) > before.fallen_on(square))
+    }
+  }
+}
+
+test "the story names the winner and the loser, or whose turn it is" {
+  (_, duel) = scenes.sample(each(0..sample_count))
+  (told, end) = (story(duel), duel.now())
+  blunder = postmortem.find_blunder(duel)
+  expect told.contains("It's a draw.") == (end.ending() == :draw)
+  for player in Player.all {
+    expect told.contains("{player.title} is spotless") == (end.rover(player).dust == 0)
+    expect told.contains("It's {player.title}'s turn")
+      == (not end.is_over() and end.mover() == player)
+    expect told.contains("{player.title} threw it away") == (blunder?.loser == player)
+    expect told.contains("keeps a forced win for {player.title}")
+      == (blunder?.missed == :won(player))
+  }
+
+  expect told.contains("keeps a draw") == (blunder?.missed == :draw)
 }
