@@ -75,6 +75,16 @@ test "the options choose the day and the players" with scenarios {
   })
 }
 
+test "--pip and --mo each set their own rover's skill" with scenarios {
+  (expert, dozer) = each(("Pip", "Mo"), ("Mo", "Pip"))
+  skills = "--{expert.lower_ascii()} perfect --{dozer.lower_ascii()} dozy"
+  with_tool(() => {
+    stories = List.filled_by(5, seed => story("watch --seed {seed} {skills}"))
+    expect stories.any(told => told.contains("{expert} is spotless"))
+    expect not stories.any(told => told.contains("{dozer} is spotless"))
+  })
+}
+
 test "solve rates the moves from where the supplied ones stop" with scenarios {
   with_tool(() => {
     expect on_day_1("solve").stdout.contains("It's Pip's turn. With best play it's a draw.\n")
