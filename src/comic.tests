@@ -3,7 +3,7 @@ import ./reader { Page, View }
 import ./rules { Flight, Move, total_dust }
 import ./scenes { random_duel, sample_count }
 import ./sulks { Cue }
-import ./svg
+import ./svg { Spot }
 
 fn panels_of(svg: Str) -> List<Str> {
   var parts = svg.split_text("<g class=\"panel\"").list()
@@ -177,6 +177,14 @@ fn expect_turn(panel: View, day: Day, before: Position, move: Move) {
   )
   expect reader.gusts(panel.shapes)
     == if move == :park { [badge(before.mover(), before.gust(day))] } else { [] }
+
+  // The breezes center on the upwind edge of the parked rover's square.
+  if move == :park {
+    eye = svg.middle(panel.props("#breeze").map(breeze => breeze.at()))
+    downwind = before.gust(day).toward
+    spot = Spot { x: eye.x + 15.0 * F64(downwind.dx), y: eye.y + 15.0 * F64(downwind.dy) }
+    expect panel.place(spot) == before.rover(before.mover()).square.label()
+  }
 }
 
 test "a turn's panel shows the way that the wind blew or the rover drove, and who got dustier" {
@@ -217,6 +225,22 @@ test "a turn's noise and speech fit what happened, and who it happened to" {
     (noise, remark, retort) = soundtrack(commentary.event(played.day, before, move))
     expect panel.noises() == [noise]
     expect says(panel, before.mover(), remark) and says(panel, before.mover().rival(), retort)
+  }
+}
+
+test "the rovers' speech bubbles are on the same sides as the rovers" {
+  (_, page) = sample(each(0..sample_count))
+  for panel in page.panels {
+    (some(pip), some(mo)) = (panel.tail("pip"), panel.tail("mo")) else continue
+    expect (pip < mo) == (panel.wheels("pip").x <= panel.wheels("mo").x)
+  }
+}
+
+test "the sun crosses the sky as the turns go by, and the sky darkens" {
+  (played, page) = sample(each(0..sample_count))
+  for at in 0..played.moves.size {
+    (before, after) = (page.panels[at].daylight(), page.panels[at + 1].daylight())
+    expect before.0 < after.0 and before.1 <= after.1
   }
 }
 

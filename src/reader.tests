@@ -153,13 +153,19 @@ pub fn View.scores(self) -> List<Text> {
     .map(score => "{owner(score) else "nobody"}: {score.words}")
 }
 
-// The names of the props that make up a rover, and those that go around it.
-pub fn View.props_at(self, rover: Str) -> List<Text> {
+// Where a rover's wheels are.
+pub fn View.wheels(self, rover: Str) -> Spot {
   chassis =
     @props("#chassis").first_where(shape => owner(shape) == rover) else panic("a rover is missing")
+  chassis.at()
+}
+
+// The names of the props that make up a rover, and those that go around it.
+pub fn View.props_at(self, rover: Str) -> List<Text> {
+  wheels = @wheels(rover)
   @foreground()
     .filter(
-      shape => shape.name.starts_with("#") and (owner(shape) == rover or shape.at() == chassis.at())
+      shape => shape.name.starts_with("#") and (owner(shape) == rover or shape.at() == wheels)
     )
     .map(shape => shape.name)
 }
@@ -195,6 +201,22 @@ pub fn View.speech(self, rover: Str) -> Text? {
         and shape.attribute("font-size") == "14"
     )
     .map(text => Text(text.words))
+}
+
+// How far to the right the tail of a rover's speech bubble ends, or none if it's silent.
+pub fn View.tail(self, rover: Str) -> F64? {
+  tail = try @foreground()
+    .first_where(shape => owner(shape) == rover and shape.attribute("d").ends_with("z"))
+  tip = try tail.attribute("d").split('L').get(1)
+  tail.frame.place(svg.number(tip.cut(' ').0), 0.0).x
+}
+
+// How far across the panel the sun has come, and how dark the sky is.
+pub fn View.daylight(self) -> (F64, F64) {
+  sun = @shapes.first_where(shape => shape.name == "#sun") else panic("there's no sun")
+  dusk = @shapes.first_where(shape => shape.attribute("fill") == "url(#dusk)")
+    else panic("there's no sky")
+  (sun.at().x - @corners().0.x, svg.number(dusk.attribute("opacity")))
 }
 
 // The words that are lettered over the picture.
