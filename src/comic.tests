@@ -108,6 +108,13 @@ test "the forecast shows each turn's gust, in the color of the rover whose turn 
   )
 }
 
+test "the forecast is numbered as the captions are" {
+  (_, page) = sample(0)
+  numbers = page.header.filter(shape => shape.name == "text" and shape.words.to_int() is not none)
+  expect numbers.sorted_by(number => number.at().x).map(number => number.words).join(" ")
+    == "1 2 3 4 5 6 7 8 9 10 11 12 13 14"
+}
+
 // What a move should leave in its picture, in the phrases of `View.marks`. It goes by what changed
 // between the positions, and not by commentary's account of the move.
 fn marks_of(day: Day, before: Position, move: Move) -> List<Text> {

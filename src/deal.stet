@@ -3,7 +3,7 @@ import random
 import ./crater { Direction, Site }
 import ./duel { Duel }
 import ./rules { Day, Gust, Move, Player, Position, starting_dust, sunset }
-import ./solver { Solver, is_level, wins_after }
+import ./solver { Solver, gives_nothing_away, is_level, wins_after }
 
 // Returns a match that hasn't begun. Most random days favor one rover, so it keeps dealing until it
 // has one that's a draw with best play.
@@ -41,6 +41,8 @@ pub spec fn both_can_lose(day: Day, start: Position) -> Bool {
 }
 
 pub spec fn has_a_losing_move(day: Day, position: Position) -> Bool {
+  opaque
+
   any move: Move { wins_after(day, position, move, position.mover().rival()) }
 }
 
@@ -62,6 +64,17 @@ fn is_tense(edit solver: Solver, start: Position) -> Bool {
 
     next = start.after_if_legal(day, move) else panic("a best move is legal")
     if not can_go_wrong(edit solver, next) { return false }
+  }
+
+  // The best moves are all of those that keep the match level.
+  prove every move: Move {
+    if is_level(day, start)
+        and start.after_if_legal(day, move) is some(next)
+        and is_level(day, next) {
+      best.has(move)
+    }
+  } by {
+    prove gives_nothing_away(day, start, move)
   }
 
   true

@@ -67,6 +67,9 @@ pub fn Position.at_dawn(pip: Square, mo: Square) -> Position {
 }
 
 pub fn Position.mover(self) -> Player {
+  // The forecast's badges are colored by mover_on, so the two have to agree.
+  claim result == mover_on(@turns_played)
+
   if @turns_played % 2 == 0 { :pip } else { :mo }
 }
 
@@ -277,7 +280,7 @@ pub fn Position.after(self, day: Day, move: Move) -> Position {
   require @allows(day, move)
   claim never panics
   claim terminates
-  claim result.turns_played == @turns_played + 1
+  claim result.turns_played == @turns_played + 1 and result.mover() != @mover()
   spec me = @mover()
 
   // A turn takes at most one lump off the mover. It never cleans or moves the rival.

@@ -105,7 +105,6 @@ pub fn Solver.best_moves(edit self, position: Position) -> List<Move> {
   claim result.is_empty() == position.is_over()
   claim @day == old @day
 
-  proof if not position.is_over() { some_move_gives_nothing_away(@day, position) }
   verdict = @verdict(position)
   var best = List<Move>()
   moves = position.legal_moves(@day)
@@ -120,6 +119,7 @@ pub fn Solver.best_moves(edit self, position: Position) -> List<Move> {
     if @verdict(next) == verdict { best.push(move) }
   }
 
+  proof if best.is_empty() { no_best_move_means_over(@day, position) }
   best
 }
 
@@ -181,26 +181,51 @@ pub proof fn one_winner(day: Day, position: Position) {
   }
 }
 
-// While the match is on, the mover can always keep what they have.
-proof fn some_move_gives_nothing_away(day: Day, position: Position) {
-  require not position.is_over()
-  claim any move: Move { gives_nothing_away(day, position, move) }
+// While the match is on, some move keeps the verdict, since the verdict comes from the moves.
+proof fn no_best_move_means_over(day: Day, position: Position) {
+  require every move: Move { not gives_nothing_away(day, position, move) }
+  claim position.is_over()
 
+  if position.is_over() { return }
   mover = position.mover()
-  one_winner(day, position)
-  prove every move: Move {
-    not (wins_after(day, position, move, :pip) and wins_after(day, position, move, :mo))
-  } by {
-    if position.after_if_legal(day, move) is some(next) { one_winner(day, next) }
+  if forces_win(day, position, mover.rival()) {
+    one_winner(day, position)
+    keeps_the_verdict(day, position, :park)
+    return
   }
 
-  if forces_win(day, position, mover) {
-    prove any move: Move { wins_after(day, position, move, mover) }
-  } else if forces_win(day, position, mover.rival()) {
-    prove gives_nothing_away(day, position, :park)
-  } else {
-    prove any move: Move {
-      is_legal(day, position, move) and not wins_after(day, position, move, mover.rival())
+  player = if forces_win(day, position, mover) { mover } else { mover.rival() }
+  prove every move: Move {
+    if is_legal(day, position, move) {
+      wins_after(day, position, move, player) != (player == mover)
     }
+  } by {
+    if wins_after(day, position, move, player) == (player == mover) {
+      keeps_the_verdict(day, position, move)
+    }
+  }
+
+  all_moves_settle(day, position, player)
+}
+
+// A move can only make things worse for its mover, so one that doesn't gives nothing away.
+proof fn keeps_the_verdict(day: Day, position: Position, move: Move) {
+  require is_legal(day, position, move)
+
+  spec mover = position.mover()
+
+  require if forces_win(day, position, mover) {
+    wins_after(day, position, move, mover)
+  } else {
+    forces_win(day, position, mover.rival()) or not wins_after(day, position, move, mover.rival())
+  }
+
+  claim gives_nothing_away(day, position, move)
+
+  one_winner(day, position)
+  if position.after_if_legal(day, move) is some(next) { one_winner(day, next) }
+  if wins_after(day, position, move, mover) { one_move_settles(day, position, mover, move) }
+  if not wins_after(day, position, move, mover.rival()) {
+    one_move_settles(day, position, mover.rival(), move)
   }
 }
