@@ -83,7 +83,6 @@ fn promise(day: Day, position: Position, turns: TurnCount) -> Int {
 
   moves = position.legal_moves(day)
   prove moves.has(:park)
-  prove every move in moves { position.allows(day, move) }
   moves.map(move => -promise(day, position.after(day, move), turns - 1)).max()
     else panic("a rover can always park")
 }

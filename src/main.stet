@@ -67,6 +67,7 @@ fn Options.replay(self, words: [Text]) -> Duel {
   var rng = generator(@seed, :day)
   var duel = deal.fair_start(@site(), edit rng)
   for at, word in words {
+    // The record has the words so far, and nothing else.
     invariant duel.moves.size == at
     invariant every i in 0..at { notation.read(words[i]) == duel.moves[i] }
 

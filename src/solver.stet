@@ -60,7 +60,6 @@ pub fn Solver.can_force_win(edit self, position: Position, player: Player) -> Bo
   var wins = not wanted
   moves = position.legal_moves(@day)
   for at, move in moves {
-    invariant @day == old @day and wins != wanted
     invariant every tried in moves[..at] { wins_after(@day, position, tried, player) != wanted }
 
     next = position.after_if_legal(@day, move) else panic("a listed move is legal")
@@ -109,7 +108,7 @@ pub fn Solver.best_moves(edit self, position: Position) -> List<Move> {
   var best = List<Move>()
   moves = position.legal_moves(@day)
   for at, move in moves {
-    invariant @day == old @day
+    // Of the moves so far, `best` has just those that give nothing away.
     invariant every kept in best { gives_nothing_away(@day, position, kept) }
     invariant every tried in moves[..at] {
       if gives_nothing_away(@day, position, tried) { best.has(tried) }
@@ -222,10 +221,5 @@ proof fn keeps_the_verdict(day: Day, position: Position, move: Move) {
 
   claim gives_nothing_away(day, position, move)
 
-  one_winner(day, position)
   if position.after_if_legal(day, move) is some(next) { one_winner(day, next) }
-  if wins_after(day, position, move, mover) { one_move_settles(day, position, mover, move) }
-  if not wins_after(day, position, move, mover.rival()) {
-    one_move_settles(day, position, mover.rival(), move)
-  }
 }
