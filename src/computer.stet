@@ -16,6 +16,7 @@ pub table Skill | foresight: Int {
 pub fn finish(edit duel: Duel, pip: Skill, mo: Skill, edit rng: random.Rng) {
   claim duel.now().is_over()
   claim duel.continues(old duel)
+  claim never panics except ["deep recursion"]
   claim terminates
 
   // A perfect rover wins if it could force a win, and only loses if its rival could.
