@@ -39,27 +39,53 @@ The first to get spotless wins. After 14 turns the sun sets, and it's a draw.
 
 ## What's proved
 
-- The total dust on the rovers and the ground never changes, and the rovers never share a square.
+The rules, in any crater and under any forecast:
+
+- The total dust on the rovers and the ground never changes. The rovers take turns, and never share a
+  square.
 - A drive is allowed exactly when the match is on, the rover has enough clean panels, and its way is
-  clear floor. A turn takes at most one lump off the mover, and never cleans or moves its rival.
+  clear floor. It kicks all of the dust on its way onto the driver, and moves no other dust.
+- Parking moves one lump just as the rules above say: onto the rival, to the farthest square that the
+  gust reaches, or nowhere if it bounces or the rover is sheltered. Dust only falls downwind, on floor.
+- A turn takes at most one lump off the mover, and never cleans or moves its rival.
 - A rover has won exactly when it's spotless, and nobody moves after that. No match goes past sunset,
   and a draw only comes then.
-- The driver records only legal moves, each with the position that the rules give.
+
+The driver and the solver:
+
+- The driver records only legal moves, each with the position that the rules give. It plays all of
+  the supplied moves, as they were read and in order. If one is bad, no comic or story is written.
 - The solver finds a forced win exactly when there's one that holds against every legal reply, under
   those same rules. It never finds one for both rovers.
-- Neither rover has a forced win at the start of a dealt day.
+- A dealt day starts at dawn, with both rovers on the floor, four lumps on each and Pip to move.
+  Neither has a forced win. Pip has a losing move, and so has Mo after any move that keeps the draw.
+- The computer always finishes a match, and keeps the moves that it was given. A perfect rover wins if
+  it had a forced win when it took over, and only loses if its rival had one.
 - The blunder that the solver finds is the loser's last chance: the winner had a forced win after it,
-  and for the rest of the match. The escape is legal and doesn't lose, and it's said to win exactly
-  when it forces a win. The solver only finds no blunder in a lost match if there never was a chance.
+  and for the rest of the match. A match that began as a draw has one exactly when it has a loser.
+- The escape is legal and doesn't lose, and it's said to win exactly when it forces a win. The line
+  of play that follows it has the ending that was promised.
+
+The compiler also checks that a command can't read the clock, a file or fresh random numbers.
+
+The proofs stop at the record of the match, and say nothing about how it's told or drawn. They assume
+that the stack and memory don't run out. Those about dealing and the line after an escape are for
+calls that return.
 
 ## What's only tested
 
-- The crater's geometry, where a lump lands and what a drive kicks up. Random matches are compared
-  with a separate, plain model of the rules.
-- The computer's play, including that a perfect rover never does worse than the solver's verdict.
-- That dealing finds a fair day, that the search for a blunder returns, and that a seed repeats.
-- Reading moves, and all of the words and pictures, including that every panel shows all eight lumps
-  and that the flag is drawn on the right square.
+- The pictures. The comics of 100 sample matches are read back from their SVG, and compared with the
+  matches: the square of every rock, rover, lump and flag, the way that each arrow, breeze, track and
+  trail goes, the captions, scores and speech, the ending, and the "If only..." row.
+- The words in the story, and what `solve` prints.
+- Reading the options, a move and a crater's map, and saving the comic.
+- That dealing finds a day, that the line after an escape is played out, and that a seed repeats.
+- How well a dozy or canny rover plays.
+
+Random matches are also compared with a separate, plain model of the rules.
+
+Nothing checks how the props in props.svg look, such as that the breeze is modeled blowing east, or
+that a rover's smug or glum face suits the turn.
 
 ## The code
 
@@ -71,3 +97,4 @@ The first to get spotless wins. After 14 turns the sun sets, and it's a draw.
 | commentary, sulks | The words |
 | comic, scene, finale, lettering, clay, props.svg | The pictures |
 | main | The command line |
+| scenes, svg and reader (.tests) | The sample matches, and reading a comic back |
