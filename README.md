@@ -46,7 +46,8 @@ The rules, in any crater and under any forecast:
 - A drive is allowed exactly when the match is on, the rover has enough clean panels, and its way is
   clear floor. It kicks all of the dust on its way onto the driver, and moves no other dust.
 - Parking moves one lump just as the rules above say: onto the rival, to the farthest square that the
-  gust reaches, or nowhere if it bounces or the rover is sheltered. Dust only falls downwind, on floor.
+  gust reaches, or nowhere if it bounces or the rover is sheltered. Dust only ever falls downwind,
+  and on floor.
 - A turn takes at most one lump off the mover, and never cleans or moves its rival.
 - A rover has won exactly when it's spotless, and nobody moves after that. No match goes past sunset,
   and a draw only comes then.
@@ -62,15 +63,15 @@ The driver and the solver:
 - The computer always finishes a match, and keeps the moves that it was given. A perfect rover wins if
   it had a forced win when it took over, and only loses if its rival had one.
 - The blunder that the solver finds is the loser's last chance: the winner had a forced win after it,
-  and for the rest of the match. A match that began as a draw has one exactly when it has a loser.
+  and for the rest of the match. A match on a dealt day has one exactly when it has a loser.
 - The escape is legal and doesn't lose, and it's said to win exactly when it forces a win. The line
   of play that follows it has the ending that was promised.
 
 The compiler also checks that a command can't read the clock, a file or fresh random numbers.
 
 The proofs stop at the record of the match, and say nothing about how it's told or drawn. They assume
-that the stack and memory don't run out. Those about dealing and the line after an escape are for
-calls that return.
+that the stack and memory don't run out. Those about dealing, the driver and the line after an
+escape are for calls that return.
 
 ## What's only tested
 
@@ -82,7 +83,8 @@ calls that return.
 - That dealing finds a day, that the line after an escape is played out, and that a seed repeats.
 - How well a dozy or canny rover plays.
 
-Random matches are also compared with a separate, plain model of the rules.
+Random matches are also compared with a separate, plain model of the rules. That checks the numbers,
+such as six panels and 14 turns, which the claims take from the code.
 
 Nothing checks how the props in props.svg look, such as that the breeze is modeled blowing east, or
 that a rover's smug or glum face suits the turn.
