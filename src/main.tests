@@ -1,5 +1,6 @@
 // These tests run the real main on a simulated machine.
 import server/scenarios { CommandResult, read_file, run_command, write_file }
+import ./reader
 
 fn with_tool(scene: fn()) { scenarios.run(main, autostart: false, scene) }
 
@@ -127,5 +128,15 @@ test "the first match that anyone sees has some of everything" with scenarios {
     expect ["lands on", "bounces", "kicks up", "spotless", "threw it away"].all(
       part => told.contains(part)
     )
+  })
+}
+
+test "a rover that's been hit doesn't look as if it could drive farther than it can"
+    with scenarios {
+  with_tool(() => {
+    expect run_command("play park n1 park e2").stderr.contains("too few clean panels")
+    page = reader.read(run_command("play park n1 park").stdout)
+    expect page.panels[2].clean_panels("mo") == 2
+    expect page.panels[3].clean_panels("mo") == 1
   })
 }

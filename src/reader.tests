@@ -84,6 +84,16 @@ pub fn View.pieces(self) -> List<Text> {
   seen.sorted()
 }
 
+// How many of a rover's solar panels have nothing on them. Their rows are 10 apart.
+pub fn View.clean_panels(self, rover: Str) -> Int {
+  parts = @foreground().filter(shape => owner(shape) == rover)
+  parts.count(panel => {
+    panel.name == "#solar-panel"
+      and parts.count(part => part.name.starts_with("#") and part.at().distance(panel.at()) < 4.0)
+        == 1
+  })
+}
+
 // The compass point that a step on the page is nearest to.
 pub fn bearing(step: Spot) -> Str {
   if step.x.abs() > step.y.abs() {
