@@ -97,6 +97,17 @@ test "every rock, rover and lump is drawn where it was after that turn" {
   }
 }
 
+// The other tests tie each panel's scores to the match.
+test "in every picture, a rover has a clean panel for each square that it could drive" {
+  (_, page) = sample(each(0..sample_count))
+  for panel in page.panels {
+    for at, player in Player.all {
+      dust = panel.scores()[at].words().last()?.to_int() else panic("a score has no number")
+      expect panel.clean_panels(player.name) == max(6 - dust, 0)
+    }
+  }
+}
+
 fn badge(player: Player, gust: Gust) -> Text { "{player}: {gust.toward} {gust.strength}" }
 
 test "the forecast shows each turn's gust, in the color of the rover whose turn it is" {
