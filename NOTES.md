@@ -26,5 +26,6 @@
 - Getting spotless on turn 14 wins, and isn't a draw.
 - A drive's range is counted before it starts, so dust that's kicked up on the way doesn't shorten it.
 - A rover with six or more lumps can only park.
+- A lump that has just landed on a rover is drawn on its face, and the panel that it costs is smeared.
 - One bad move, or a move after the end, refuses the whole command, and nothing is written.
 - With no `--seed` the seed is 45. `-o` replaces a file that's already there.

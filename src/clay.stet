@@ -138,11 +138,14 @@ const dust_spots = [
 // `at` is the ground between its wheels.
 pub fn rover(player: Player, dust: Dust, mood: Mood, at: Point) -> Html {
   var panels = List<Html>()
-  for (x, y) in dust_spots[..panel_count] {
+  unsplatted = if mood == :splatted { dust - 1 } else { dust }
+  for i, (x, y) in dust_spots[..panel_count] {
     panels.push("<use href='#solar-panel' x='{x}' y='{y}'/>")
+
+    // A lump that's splatted on the face still costs a panel.
+    if unsplatted <= i < dust { panels.push("<use href='#smear' x='{x}' y='{y}'/>") }
   }
 
-  unsplatted = if mood == :splatted { dust - 1 } else { dust }
   lumps = dust_spots[..unsplatted].map(((x, y)) => lump(Point { x, y: y - 1 }, 0.9))
   """
     <g class="{player}" transform="translate({at.x} {at.y})"><use href="#chassis"/>{panels}

@@ -69,6 +69,8 @@ text { font-family: 'Chalkboard SE', 'Comic Sans MS', 'Comic Neue', 'DejaVu Sans
   <rect x="-8.5" y="-4.3" width="17" height="8.6" rx="2" fill="#2c4fa8"/>
   <path class="line" d="M-5 2l3-4M0 2l1.5-2" stroke="#b9dcff" stroke-width="1.1"/>
 </g>
+<!-- It's flat, so that nobody counts it as another lump. -->
+<rect id="smear" x="-8.5" y="-4.3" width="17" height="8.6" rx="2" fill="#e0965a"/>
 <g id="head-pip">
   <path class="line" d="M8-10q2-7 6-10" stroke="#4a4350" stroke-width="2"/>
   <circle class="clay" cx="15" cy="-21" r="4.5" fill="#ffe15a"/>
