@@ -1,6 +1,8 @@
 // These tests run the real main on a simulated machine.
 import server/scenarios { CommandResult, read_file, run_command, write_file }
+import ./proofreader
 import ./reader
+import ./svg
 
 fn with_tool(scene: fn()) { scenarios.run(main, autostart: false, scene) }
 
@@ -138,5 +140,29 @@ test "a rover that's been hit doesn't look as if it could drive farther than it 
     page = reader.read(run_command("play park n1 park").stdout)
     expect page.panels[2].clean_panels("mo") == 2
     expect page.panels[3].clean_panels("mo") == 1
+  })
+}
+
+fn clashes_in(arguments: Str) -> List<Text> {
+  printed = run_command(arguments)
+  expect printed.exit_code == 0
+  proofreader.clashes(svg.shapes(printed.stdout))
+}
+
+test "a long seed doesn't run into the forecast" with scenarios {
+  with_tool(() => {
+    expect clashes_in("play --crater bowl --seed 18446744073709551615") == []
+  })
+}
+
+test "an escape in the south-west has room for its noise" with scenarios {
+  with_tool(() => {
+    expect clashes_in("play --seed 296 n2 w1 p p p p p e4 p w2 p p p p") == []
+  })
+}
+
+test "the flag doesn't hide the fatal turn's noise" with scenarios {
+  with_tool(() => {
+    expect clashes_in("play --seed 599 --crater bowl p p p p p p p e1 p p p p") == []
   })
 }

@@ -48,7 +48,7 @@ pub data Shape {
   attributes: Map<Text, Text>,
   frame: Frame,
   within: List<Text>,  // its own classes and id, and those of the groups that it's in
-  words: Text,         // the text that follows its tag
+  words: Text,         // the text that follows its tag, with that of any tspans in it
 }
 
 pub fn Shape.at(self) -> Spot { @frame.origin }
@@ -61,7 +61,10 @@ pub fn shapes(svg: Str) -> List<Shape> {
   var open: List<(Frame, List<Text>)> = [(Frame {}, [])]
   for piece in svg.split('<') {
     (tag, some(words)) = piece.cut('>') else continue
-    if tag.starts_with("/") {
+    if tag.starts_with("tspan") or tag == "/tspan" {
+      edit text = found.last() else panic("a tspan is outside any text")
+      text.words.add(words)
+    } else if tag.starts_with("/") {
       _ = open.pop()
     } else if not tag.starts_with("!--") {
       (frame, within) = open.last() else panic("a tag is closed twice")
