@@ -1,4 +1,5 @@
 import ./crater { Crater, Direction, Site, squares }
+import ./proofreader
 import ./reader { Page, View }
 import ./rules { Flight, Move, total_dust }
 import ./scenes { random_duel, sample_count }
@@ -329,6 +330,18 @@ test "the panels are in reading order, on the page and clear of each other" {
       expect is_beside or top_left.y > earlier_bottom_right.y
     }
   }
+}
+
+// Few matches have a flag or an escape in a tight spot, so this reads more of them.
+test "no words are printed over, in any panel" {
+  (_, page) = sample(each(0..5 * sample_count))
+  for panel in page.panels { expect proofreader.clashes(panel.shapes) == [] }
+}
+
+test "no words are printed over in the header, however long the seed is" {
+  (site, seed) = (each(Site.all), u64(10).pow(each(0..20)))
+  (_, unplayed) = scenes.sample(0)
+  expect proofreader.clashes(reader.read(draw(unplayed, site, seed)).header) == []
 }
 
 // A browser silently leaves out a prop that isn't there.
