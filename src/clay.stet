@@ -13,6 +13,13 @@ pub data Point { x: Int, y: Int }
 
 pub fn Point.moved(self, dx: Int, dy: Int) -> Point { Point { x: @x + dx, y: @y + dy } }
 
+pub data Area { top_left: Point, bottom_right: Point }
+
+pub fn Area.overlaps(self, other: Area) -> Bool {
+  max(@top_left.x, other.top_left.x) < min(@bottom_right.x, other.bottom_right.x)
+    and max(@top_left.y, other.top_left.y) < min(@bottom_right.y, other.bottom_right.y)
+}
+
 // The crater is seen from the south and above, so its squares look wider than they're deep.
 const square_width = 70
 const square_depth = 60

@@ -1,7 +1,7 @@
 // Lays a match out as a page of panels.
 import markup
 import random
-import ./clay { Moods, scene_height, scene_width }
+import ./clay { Area, Moods, Point, scene_height, scene_width }
 import ./commentary
 import ./crater { Site }
 import ./duel { Duel }
@@ -42,26 +42,31 @@ pub fn draw(duel: Duel, site: Site, seed: u64) -> Text {
       shown: start,
     },
   ]
-  for at in 0..duel.moves.size { panels.push(turn_panel(duel, at, edit script)) }
+  found = postmortem.find_blunder(duel)
+  for at in 0..duel.moves.size {
+    panels.push(turn_panel(duel, at, found?.at == at, edit script))
+  }
 
   // The ending takes the rest of its row.
   slots = panels_across - panels.size % panels_across
   panels.push(ending_panel(duel.now(), commentary.ending(duel.now()), slots, edit script))
 
-  if postmortem.find_blunder(duel) is some(blunder) {
-    edit fatal = panels[blunder.at + 1]
-    fatal.picture = "{fatal.picture}{scene.flag(duel.positions[blunder.at])}"
-    panels.append(inquest(duel, blunder, edit script))
-  }
+  if found is some(blunder) { panels.append(inquest(duel, blunder, edit script)) }
 
   page(duel.day, "in {site.title}, on day {seed}", panels).xml()
 }
 
-fn turn_panel(duel: Duel, at: Int, edit script: Script) -> Panel {
+fn turn_panel(duel: Duel, at: Int, is_fatal: Bool, edit script: Script) -> Panel {
   (before, move, after) = (duel.positions[at], duel.moves[at], duel.positions[at + 1])
   lines = script.banter(before.mover(), commentary.event(duel.day, before, move))
+  picture: Html = if is_fatal {
+    "{scene.turn(duel.day, before, move, scene.flag_area(before))}{scene.flag(before)}"
+  } else {
+    scene.turn(duel.day, before, move)
+  }
+
   Panel {
-    picture: with_speech(scene.turn(duel.day, before, move), after, lines),
+    picture: with_speech(picture, after, lines),
     caption: "{before.turns_played + 1}. {commentary.turn(duel.day, before, move)}",
     shown: after,
     gust: if move == :park { (before.mover(), before.gust(duel.day)) } else { none },
@@ -75,7 +80,7 @@ fn inquest(duel: Duel, blunder: Blunder, edit script: Script) -> List<Panel> {
   gust = (blunder.loser, before.gust(duel.day))
   flagged: Html =
     "{scene.still(duel.day, before, Moods.of(blunder.loser, :glum, :smug))}{scene.flag(before)}"
-  escape = scene.turn(duel.day, before, blunder.escape)
+  escape = scene.turn(duel.day, before, blunder.escape, daydream_label_area)
   rest = "It could have gone: {notation.write_all(line.moves)}"
   [
     Panel {
@@ -141,10 +146,18 @@ fn frame(panel: Panel, slot: Int) -> Html {
     """
 }
 
+// Where "If only..." is written, and the room that it takes.
+const daydream_label = Point { x: 64, y: scene_height - 12 }
+
+const daydream_label_area = Area {
+  top_left: daydream_label.moved(-54, -22),
+  bottom_right: daydream_label.moved(54, 10),
+}
+
 // A border of cloud, so that nobody takes what might have been for what happened.
 fn daydream_edge(width: Int) -> Html {
   """
     <rect class="line clay" x="-2" y="-2" width="{width + 4}" height="{panel_height + 4}" rx="16" stroke="#d5f5e0" stroke-width="15" stroke-dasharray="0 11"/>
-    <text class="noise" font-size="19" transform="translate(64 {scene_height - 12}) rotate(-5)">If only...</text>
+    <text class="noise" font-size="19" transform="translate({daydream_label.x} {daydream_label.y}) rotate(-5)">If only...</text>
     """
 }

@@ -53,7 +53,9 @@ test "the flag stands where the loser threw it away, and the escape follows it" 
     expect panel.contains("If only") == (at >= panels.size - 2)
   }
 
-  expect panels[panels.size - 2].contains(scene.turn(played.day, before, blunder.escape).text())
+  expect panels[panels.size - 2].contains(
+    scene.turn(played.day, before, blunder.escape, daydream_label_area).text()
+  )
 }
 
 // One of the sample matches, and what its reader sees.

@@ -21,13 +21,21 @@ pub fn header(day: Day, subtitle: Str) -> Html {
   """
     <g fill="#fbf1dc">
     <text class="clay" x="34" y="108" font-size="78" font-weight="bold" textLength="610" lengthAdjust="spacingAndGlyphs" fill="#ff7d14" stroke="#ff7d14" stroke-width="7" stroke-linejoin="round">EAT MY DUST</text>
-    <text x="36" y="154" font-size="20"><tspan class="pip" fill="currentColor" font-weight="bold">Pip</tspan> against <tspan class="mo" fill="currentColor" font-weight="bold">Mo</tspan>, {subtitle}</text>
+    <text x="36" y="154" font-size="{subtitle_size(subtitle)}"><tspan class="pip" fill="currentColor" font-weight="bold">Pip</tspan> against <tspan class="mo" fill="currentColor" font-weight="bold">Mo</tspan>, {subtitle}</text>
     <text x="692" y="54" font-size="17" font-weight="bold">The forecast, from dawn to sunset</text>
     {forecast}
     <text x="692" y="162" font-size="13" opacity=".75">An arrow is the way that a gust blows, and its dots are how many squares it carries a lump.</text>
     </g>
 
     """
+}
+
+// A long seed is lettered smaller, so that it stops short of the forecast. A letter is at most 3/5
+// of the font's size wide, on average.
+fn subtitle_size(subtitle: Str) -> Int {
+  room = 640
+  letters = "Pip against Mo, ".size + subtitle.size
+  min(20, room * 5 / (3 * letters))
 }
 
 // A button in the color of the rover whose gust it is.

@@ -1,6 +1,6 @@
 // The picture in each panel of the comic.
 import markup
-import ./clay { Mood, Moods, Point, scene_width }
+import ./clay { Area, Mood, Moods, Point, scene_width }
 import ./commentary { Event }
 import ./crater { Direction, Square, squares }
 import ./rules { Day, Distance, Move, Position }
@@ -14,8 +14,18 @@ pub fn still(day: Day, position: Position, moods: Moods = Moods {}) -> Html {
 
 // The solver's flag, on the square that the mover is about to go wrong from.
 pub fn flag(position: Position) -> Html {
-  at = clay.center(position.rover(position.mover()).square).moved(33, 22)
+  at = flag_foot(position)
   "<use href='#flag' x='{at.x}' y='{at.y}'/>"
+}
+
+// The room that the flag's pole and pennant take.
+pub fn flag_area(position: Position) -> Area {
+  at = flag_foot(position)
+  Area { top_left: at.moved(-3, -72), bottom_right: at.moved(34, 0) }
+}
+
+fn flag_foot(position: Position) -> Point {
+  clay.center(position.rover(position.mover()).square).moved(33, 22)
 }
 
 fn backdrop(position: Position) -> Html {
@@ -32,8 +42,9 @@ table reaction(event: Event) -> (Mood, Mood, Str) {
   :kicked_up => (:splatted, :smug, "FWUMP!")
 }
 
-// The crater just after a move, with the marks that the move left.
-pub fn turn(day: Day, before: Position, move: Move) -> Html {
+// The crater just after a move, with the marks that the move left. Its noise stays out of
+// `reserved`, where the caller has something to add.
+pub fn turn(day: Day, before: Position, move: Move, reserved: Area? = none) -> Html {
   after = before.after(day, move)
   (own, rival, sound) = reaction(commentary.event(day, before, move))
   pieces = clay.pieces(day.crater, after, Moods.of(before.mover(), own, rival))
@@ -42,7 +53,7 @@ pub fn turn(day: Day, before: Position, move: Move) -> Html {
     :drive(direction, distance) => drive_marks(before, direction, distance)
   }
 
-  "{backdrop(after)}{marks.under}{pieces}{marks.over}{noise(sound, marks.loudest, after)}"
+  "{backdrop(after)}{marks.under}{pieces}{marks.over}{noise(sound, marks.loudest, after, reserved)}"
 }
 
 // What's drawn under the pieces and over them, and the square that the noise comes from.
@@ -138,15 +149,23 @@ fn drive_marks(before: Position, direction: Direction, distance: Distance) -> Ma
 }
 
 // Writes a noise next to its square, wherever that's farthest from covering a rover or a lump.
-fn noise(sound: Str, square: Square, position: Position) -> Html {
+fn noise(sound: Str, square: Square, position: Position, reserved: Area?) -> Html {
+  size = if sound.ends_with("!") { 23 } else { 17 }
   var busy = squares.filter(dusty => position.fallen_on(dusty) > 0).map(dusty => clay.ground(dusty))
   busy.extend([clay.deck(position.pip.square), clay.deck(position.mo.square)])
   spots = [(0, 50), (76, -22), (-76, -22), (70, 40), (-70, 40), (0, -88)]
     .map(((dx, dy)) => clay.center(square).moved(dx, dy))
     .filter(at => 50 <= at.x <= scene_width - 50)
-  at = spots.max_by(spot => clearance(spot, busy)) else panic("there's always room below a square")
-  size = if sound.ends_with("!") { 23 } else { 17 }
+    .filter(at => not (reserved is some(area) and area.overlaps(noise_area(sound, size, at))))
+  at = spots.max_by(spot => clearance(spot, busy))
+    else panic("there's always room above a square or below it")
   "<text class='noise' font-size='{size}' transform='translate({at.x} {at.y}) rotate(-7)'>{sound}</text>"
+}
+
+// The room that a noise takes, with its tilt. The font is the reader's, so it's a generous guess.
+fn noise_area(sound: Str, size: Int, at: Point) -> Area {
+  half = sound.size * size * 2 / 5
+  Area { top_left: at.moved(-half, -size - 4), bottom_right: at.moved(half, 11) }
 }
 
 // The distance from a word to the nearest busy point, as far as it matters.

@@ -1,3 +1,5 @@
+import ./proofreader
+import ./svg
 import ./scenes { dawn, open_ground, steady_day }
 
 const day = steady_day(open_ground, :east, 2)
@@ -12,4 +14,17 @@ test "a drive leaves puffs only where it kicks up dust" {
   before = dawn("a1", "a4").after(day, :park).after(day, :park)
   expect not turn(day, before, :drive(:east, 1)).text().contains("#puff")
   expect turn(day, before, :drive(:east, 3)).text().contains("#puff")
+}
+
+test "every noise finds room beside the flag, wherever the rovers are" {
+  (pip, mo) = (each(squares), each(squares))
+  if pip == mo { return }
+
+  position = Position.at_dawn(pip, mo)
+  for event in Event.all {
+    for square in squares {
+      written = noise(reaction(event).2, square, position, flag_area(position))
+      expect proofreader.clashes(svg.shapes("{written.text()}{flag(position).text()}")) == []
+    }
+  }
 }
