@@ -90,8 +90,6 @@ fn Options.publish(self, duel: Duel, out: cli.File?) {
   io.write_stdout(commentary.story(duel))
 }
 
-// It can't read the clock, a file or fresh random numbers, so a command always gives the same
-// comic.
 fn run(options: Options) uses files, Stdout {
   claim never uses files except [io.save_or_print]
   claim never uses Stdout except [io.save_or_print, io.write_stdout]
@@ -112,7 +110,12 @@ fn run(options: Options) uses files, Stdout {
   }
 }
 
-fn main() -> u8 {
+// It can't read the clock, a file or fresh random numbers, so a command always gives the same
+// comic.
+fn main() -> u8 uses Console, Env, Exit.quit, Log, Stdout, files {
+  claim never uses Env except [cli.read]
+  claim never uses files except [run]
+
   options = cli.read<Options>("eat-my-dust") catch e { return cli.report(e) }
   run(options) catch e {
     return match e {
