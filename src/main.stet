@@ -64,6 +64,9 @@ fn Options.replay(self, words: [Text]) -> Duel {
       and every i in 0..words.size { notation.read(words[i]) == result.moves[i] }
   }
 
+  // It only refuses a word that isn't a move, or a move that the rules refuse.
+  claim if fails { notation.read returned none or Duel.play failed }
+
   var rng = generator(@seed, :day)
   var duel = deal.fair_start(@site(), edit rng)
   for at, word in words {
