@@ -90,7 +90,12 @@ pub fn Position.ending(self) -> Ending? {
   if @turns_played == sunset { :draw } else { none }
 }
 
-pub fn Position.is_over(self) -> Bool { @ending() is not none }
+pub fn Position.is_over(self) -> Bool {
+  // The other claims lean on this, so it's stated without any helper.
+  claim result == (@pip.dust == 0 or @mo.dust == 0 or @turns_played == sunset)
+
+  @ending() is not none
+}
 
 pub fn Position.gust(self, day: Day) -> Gust {
   require not @is_over()
