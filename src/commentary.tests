@@ -133,3 +133,41 @@ test "the story names the winner and the loser, or whose turn it is" {
 
   expect told.contains("keeps a draw") == (blunder?.missed == :draw)
 }
+
+// What the solver's proved answers come to, in a reader's words.
+fn worth(day: Day, position: Position) -> Text {
+  var solver = Solver(day)
+  winner =
+    Player.all.first_where(player => solver.can_force_win(position, player)) else return "a draw"
+  "a forced win for {winner.title}"
+}
+
+test "the analysis gives the position and each legal move its own worth" {
+  (_, whole) = scenes.sample(each(0..sample_count))
+  var duel = Duel(whole.day, whole.positions[0])
+  for move in whole.moves {
+    now = duel.now()
+    var expected = "It's {now.mover().title}'s turn. With best play it's {worth(duel.day, now)}.\n"
+    for next in now.legal_moves(duel.day) {
+      expected.add(
+        "  {notation.write(next).pad_end(5)} {worth(duel.day, now.after(duel.day, next))}\n"
+      )
+    }
+
+    expect analysis(duel).cut_text("\n\n").1 == expected
+    duel.play(move)
+  }
+}
+
+test "a reader who plays the story's best play never changes what the match is worth" {
+  (_, duel) = scenes.sample(each(0..sample_count))
+  found = postmortem.find_blunder(duel) else return
+  told = story(duel)
+  (_, some(words)) = told.cut_text("Best play: ") else panic("the story has no best play")
+  var line = Duel(duel.day, duel.positions[found.at])
+  for word in words.words() { line.play(notation.read(word) else panic("not a move")) }
+  expect line.moves.first() == found.escape and line.now().is_over()
+  for position in line.positions {
+    expect told.contains("which keeps {worth(duel.day, position)}.")
+  }
+}
