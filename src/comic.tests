@@ -187,9 +187,24 @@ fn scores_of(position: Position) -> List<Text> {
   ["pip: Pip {position.pip.dust}", "mo: Mo {position.mo.dust}"]
 }
 
+// The faces of the mover and its rival, by how the move went for the mover.
+fn faces_of(day: Day, before: Position, move: Move) -> (Str, Str) {
+  (after, mover) = (before.after(day, move), before.mover())
+  if after.rover(mover.rival()).dust > before.rover(mover.rival()).dust {
+    return ("smug", "splatted")
+  }
+
+  if after.rover(mover).dust < before.rover(mover).dust { return ("smug", "glum") }
+  if after.rover(mover).dust > before.rover(mover).dust { return ("splatted", "smug") }
+  if move != :park { return ("calm", "calm") }
+  if before.flight(day) == :bounced { ("splatted", "smug") } else { ("glum", "smug") }
+}
+
 fn expect_turn(panel: View, day: Day, before: Position, move: Move) {
   expect panel.scores() == scores_of(before.after(day, move))
   expect panel.marks() == marks_of(day, before, move)
+  (own, rival) = faces_of(day, before, move)
+  expect panel.face(before.mover().name) == own and panel.face(before.mover().rival().name) == rival
   expect_trail(
     panel,
     if move == :park { before.flight(day) } else { none },
@@ -275,6 +290,12 @@ fn expect_close_up(panel: View, end: Position) {
     expect props.has("#calling-home") == (end.ending() == :won(player))
     expect props.has("#sulking") == (end.ending() == :won(player.rival()))
     expect props.has("#snoring") == (end.ending() == :draw)
+    expect panel.face(player.name) == match end.ending() {
+      some(:won(winner)) => if winner == player { "joyful" } else { "glum" }
+      some(:draw) => "asleep"
+      none => "calm"
+    }
+
     expect says(panel, player, :winning) == (end.ending() == :won(player))
     expect says(panel, player, :losing) == (end.ending() == :won(player.rival()))
   }
@@ -298,6 +319,8 @@ test "the solver's row shows the last chance, the escape, and the ending that it
   [flagged, escape, ending] = row else panic("the row has three panels")
   (day, before) = (played.day, played.positions[blunder.at])
   expect flagged.pieces() == pieces_of(day.crater, before) and flagged.scores() == scores_of(before)
+  expect flagged.face(blunder.loser.name) == "glum"
+  expect flagged.face(blunder.loser.rival().name) == "smug"
   expect flagged.caption() == commentary.blunder(played, blunder)
   expect reader.gusts(flagged.shapes) == [badge(blunder.loser, before.gust(day))]
   for panel in [flagged, page.panels[blunder.at + 1]] {

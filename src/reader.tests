@@ -180,6 +180,12 @@ pub fn View.props_at(self, rover: Str) -> List<Text> {
     .map(shape => shape.name)
 }
 
+// The mood on a rover's face, such as "smug".
+pub fn View.face(self, rover: Str) -> Text {
+  parts = @foreground().filter(shape => owner(shape) == rover)
+  parts.filter_map(part => part.name.strip_prefix("#face-")).join(" ")
+}
+
 // The crumbs that a flying lump leaves, from the smallest and oldest to the largest.
 pub fn View.trail(self) -> List<Spot> {
   @foreground()
