@@ -7,6 +7,8 @@
   turn on which they could still have avoided losing.
 - SPEC.md doesn't say what to draw if the supplied moves stop early. Here the comic ends with "To be
   continued".
+- SPEC.md doesn't say where the story goes. Here it's always standard output, so `-o /dev/stdout`
+  prints it after the comic, and the result isn't valid SVG. It could go to standard error instead.
 
 ## What must always hold
 1. The total dust never changes.
@@ -25,6 +27,7 @@
 - The flag stands on the square where the loser began the fatal turn.
 - Getting spotless on turn 14 wins, and isn't a draw.
 - A drive's range is counted before it starts, so dust that's kicked up on the way doesn't shorten it.
+- A lump that falls in front of the rival doesn't cling, even on the very next square.
 - A rover with six or more lumps can only park.
 - A lump that has just landed on a rover is drawn on its face, and the panel that it costs is smeared.
 - One bad move, or a move after the end, refuses the whole command, and nothing is written.

@@ -49,13 +49,14 @@ The rules, in any crater and under any forecast:
   gust reaches, or nowhere if it bounces or the rover is sheltered. Dust only ever falls downwind,
   and on floor.
 - A turn takes at most one lump off the mover, and never cleans or moves its rival.
-- A rover has won exactly when it's spotless, and nobody moves after that. No match goes past sunset,
-  and a draw only comes then.
+- A rover has won exactly when it's spotless, and nobody moves after that. Otherwise the match goes
+  on until sunset and no further, and a draw only comes then.
 
 The driver and the solver:
 
 - The driver records only legal moves, each with the position that the rules give. It plays all of
-  the supplied moves, as they were read and in order. If one is bad, no comic or story is written.
+  the supplied moves, as they were read and in order, and never refuses a legal one. If one is bad,
+  no comic or story is written.
 - The solver finds a forced win exactly when there's one that holds against every legal reply, under
   those same rules. It never finds one for both rovers.
 - A dealt day starts at dawn, with both rovers on the floor, four lumps on each and Pip to move.
@@ -77,17 +78,21 @@ escape are for calls that return.
 
 - The pictures. The comics of 100 sample matches are read back from their SVG, and compared with the
   matches: the square of every rock, rover, lump and flag, the way that each arrow, breeze, track and
-  trail goes, the captions, scores and speech, the ending, and the "If only..." row.
+  trail goes, the clean panels and faces, the captions, scores and speech, the ending, and the
+  "If only..." row.
+- That no words are printed over by other words or by the flag, in 500 matches. That goes by an
+  estimate of each letter's width in DejaVu Sans, and your browser may use another font.
 - The words in the story, and what `solve` prints.
 - Reading the options, a move and a crater's map, and saving the comic.
 - That dealing finds a day, that the line after an escape is played out, and that a seed repeats.
+- That the escape is the best one: that it wins whenever the loser had a forced win.
 - How well a dozy or canny rover plays.
 
 Random matches are also compared with a separate, plain model of the rules. That checks the numbers,
 such as six panels and 14 turns, which the claims take from the code.
 
 Nothing checks how the props in props.svg look, such as that the breeze is modeled blowing east, or
-that a rover's smug or glum face suits the turn.
+how much of a rover is hidden by the flag, a noise or the rover in front.
 
 ## The code
 
@@ -99,4 +104,4 @@ that a rover's smug or glum face suits the turn.
 | commentary, sulks | The words |
 | comic, scene, finale, lettering, clay, props.svg | The pictures |
 | main | The command line |
-| scenes, svg and reader (.tests) | The sample matches, and reading a comic back |
+| scenes, svg, reader and proofreader (.tests) | The sample matches, and reading a comic back |
