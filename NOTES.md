@@ -1,14 +1,10 @@
 # Notes
 
 ## Open questions
-- SPEC.md doesn't say where a lump goes if a rock or the rim is right downwind. Here it bounces back
-  onto the rover, so a rover needs open ground to get clean.
-- SPEC.md doesn't say which mistake "threw it away" if the loser made several. Here it's the last
-  turn on which they could still have avoided losing.
-- SPEC.md doesn't say what to draw if the supplied moves stop early. Here the comic ends with "To be
-  continued".
-- SPEC.md doesn't say where the story goes. Here it's always standard output, so `-o /dev/stdout`
-  prints it after the comic, and the result isn't valid SVG. It could go to standard error instead.
+- The ticket for `challenge` doesn't say whether an empty line answers "Retry?". Here it's skipped, as
+  it is on a turn, so only a word or the end of input declines.
+- Nor does it say what happens if the input can't be read. Here that exits with 3, as a failed save
+  does.
 
 ## What must always hold
 1. The total dust never changes.
@@ -19,12 +15,22 @@
    driver plays by.
 6. The flag marks a move that really lost the match, and the escape beside it really saves it.
 7. The same seed and moves always give the same comic, and it shows what really happened.
+8. In a challenge, the rival's move depends only on the seed, the crater, its skill and the moves that
+   stand. Hints, typos, undoing, retrying and resuming never change it.
+9. A challenge's saved comic is exactly what `play` draws for the moves that stand.
+10. A player who follows the hints from dawn never loses.
+11. A lump's trail never crosses a rock, and the flag covers no face.
+12. Only `challenge` reads standard input.
 
 ## Other rules
 - Every dealt day is a draw with best play, so every defeat has a flag. Pip also has a losing move on
-  its first turn, and so has Mo, unless Pip has just played one.
+  its first turn, and so has Mo whenever Pip's first move kept the draw.
 - A draw or an unfinished match has no flag, even if someone missed a win.
-- The flag stands on the square where the loser began the fatal turn.
+- The fatal turn is the last one on which the loser could still have avoided losing.
+- The flag stands on the square where the loser began the fatal turn, and that square is marked in red.
+- Each square's letter and number are large and dark enough to read.
+- If the supplied moves stop early, the comic ends with "To be continued".
+- The story always goes to standard output, so `-o /dev/stdout` prints it after the comic.
 - Getting spotless on turn 14 wins, and isn't a draw.
 - A drive's range is counted before it starts, so dust that's kicked up on the way doesn't shorten it.
 - A lump that falls in front of the rival doesn't cling, even on the very next square.
@@ -32,3 +38,6 @@
 - A lump that has just landed on a rover is drawn on its face, and the panel that it costs is smeared.
 - One bad move, or a move after the end, refuses the whole command, and nothing is written.
 - With no `--seed` the seed is 45. `-o` replaces a file that's already there.
+- A challenge saves the comic before it prints each reply, so a reply whose save fails isn't printed.
+- Once an undo or a retry has taken back a rival's supplied move, the computer chooses that move.
+- A typed line that isn't UTF-8 is refused like any other typo.
