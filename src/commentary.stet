@@ -81,14 +81,24 @@ fn doing(move: Move) -> Text {
 
 // Tells the whole match.
 pub fn story(duel: Duel) -> Text {
-  var text = board(duel.day, duel.positions[0]) + "\n"
-  for at, move in duel.moves {
+  "{board(duel.day, duel.positions[0])}\n{turns_from(duel, 0)}{epilogue(duel)}"
+}
+
+// The story's numbered lines, from the move with this index onward.
+pub fn turns_from(duel: Duel, first: Size) -> Text {
+  var text = ""
+  for at in first..duel.moves.size {
     before = duel.positions[at]
     number = "{before.turns_played + 1}".pad_start(2)
-    text.add("{number}. {turn(duel.day, before, move)}\n")
+    text.add("{number}. {turn(duel.day, before, duel.moves[at])}\n")
   }
 
-  text.add("{ending(duel.now())}\n")
+  text
+}
+
+// The rest of the story, from the ending's line onward.
+pub fn epilogue(duel: Duel) -> Text {
+  var text = "{ending(duel.now())}\n"
   if not duel.moves.is_empty() { text.add("Moves: {notation.write_all(duel.moves)}\n") }
   text + inquest(duel)
 }
@@ -116,7 +126,7 @@ fn inquest(duel: Duel) -> Text {
 }
 
 // Draws the crater in letters. A digit counts the lumps that have fallen on a square.
-fn board(day: Day, position: Position) -> Text {
+pub fn board(day: Day, position: Position) -> Text {
   var text = "  a b c d e\n"
   for y in 0..rows {
     symbols = List.filled_by(columns, x => symbol(day, position, Square { x, y }))

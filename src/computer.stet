@@ -37,6 +37,14 @@ pub fn finish(edit duel: Duel, pip: Skill, mo: Skill, edit rng: random.Rng) {
   }
 }
 
+// Returns the move that `finish` would begin with, if it were given this generator.
+pub fn next_move(day: Day, position: Position, skill: Skill, rng: random.Rng) -> Move {
+  require not position.is_over()
+
+  var solver = Solver(day), unused = copy rng
+  choose(edit solver, position, skill, edit unused)
+}
+
 // Whether the player has kept any forced win that they had, and hasn't handed their rival one.
 pub spec fn is_no_worse(day: Day, before: Position, after: Position, player: Player) -> Bool {
   (if forces_win(day, before, player) { forces_win(day, after, player) })

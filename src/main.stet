@@ -3,6 +3,7 @@ import cli
 import io
 import random
 import system
+import ./challenge
 import ./comic
 import ./commentary
 import ./computer { Skill }
@@ -10,6 +11,7 @@ import ./crater { Site }
 import ./deal
 import ./duel { Duel }
 import ./notation
+import ./rules { Player }
 
 // A first run should be a good show, and this day has hits, bounces, a kick and a flag.
 const showcase_seed: u64 = 45
@@ -26,6 +28,8 @@ type Command =
   | play(moves: List<Text>, Play)    // draw a match of these moves
   | watch(moves: List<Text>, Watch)  // let the computer play a match, after any moves given
   | solve(moves: List<Text>)         // say who can force a win after these moves
+  // type your own moves against the computer, after any given
+  | challenge(moves: List<Text>, Sides)
 
 data Play {
   out: cli.File?,  // save the comic here and print the story, instead of printing the comic
@@ -37,12 +41,18 @@ data Watch {
   mo: Skill = :canny,   // how well Mo plays
 }
 
+data Sides {
+  player: Player = :pip,  // your rover
+  rival: Skill = :canny,  // how well the other rover plays
+}
+
 Options is cli.Cli {
   seed as "-s --seed", crater as "--crater", command as "COMMAND"
 }
 
 Play is cli.Cli { out as "-o --out" }
 Watch is cli.Cli { out as "-o --out", pip as "--pip", mo as "--mo" }
+Sides is cli.Cli { player as "--as", rival as "--rival" }
 
 // Each use of the seed has its own stream, so that changing one leaves the others alone.
 type Stream = site | day | players
@@ -74,12 +84,7 @@ fn Options.replay(self, words: [Text]) -> Duel {
     invariant duel.moves.size == at
     invariant every i in 0..at { notation.read(words[i]) == duel.moves[i] }
 
-    move = notation.read(word) else fail BadMove {
-      turn: at + 1,
-      word,
-      reason: "a move is park, or n, e, s or w and a distance from 1 to 6",
-    }
-
+    move = notation.read(word) else fail BadMove { turn: at + 1, word, reason: notation.reminder }
     duel.play(move) catch refusal { fail BadMove { turn: at + 1, word, reason: refusal.reason } }
   }
 
@@ -93,7 +98,26 @@ fn Options.publish(self, duel: Duel, out: cli.File?) {
   io.write_stdout(commentary.story(duel))
 }
 
-fn run(options: Options) uses files, Stdout {
+// Plays a match against whoever is typing.
+fn Options.host(self, opening: Duel, sides: Sides) {
+  rival = challenge.Rival { skill: sides.rival, rng: generator(@seed, :players) }
+  var (game, reply) = challenge.begin(opening, sides.player, rival)
+  loop {
+    io.write_stdout(reply)
+    if game.stage == :finished { return }
+    reply = game.answer(challenge.request(typed_line()))
+  }
+}
+
+// Waits for a line that isn't blank, and returns none at the end of the input.
+fn typed_line() -> Text? {
+  loop {
+    line = (try io.read_stdin_line(system.no_limit)).utf8_lossy()
+    if not line.is_blank() { return line }
+  }
+}
+
+fn run(options: Options) uses files, Stdin, Stdout {
   claim never uses files except [io.save_or_print]
   claim never uses Stdout except [io.save_or_print, io.write_stdout]
 
@@ -110,12 +134,13 @@ fn run(options: Options) uses files, Stdout {
       options.publish(duel, watch.out)
     }
     :solve(moves) => io.write_stdout(commentary.analysis(options.replay(moves)))
+    :challenge(moves, sides) => options.host(options.replay(moves), sides)
   }
 }
 
-// It can't read the clock, a file or fresh random numbers, so a command always gives the same
-// comic.
-fn main() -> u8 uses Console, Env, Exit.quit, Log, Stdout, files {
+// It can't read the clock, a file or fresh random numbers, so a command with the same input
+// always gives the same comic.
+fn main() -> u8 uses Console, Env, Exit.quit, Log, Stdin, Stdout, files {
   claim never uses Env except [cli.read]
   claim never uses files except [run]
 

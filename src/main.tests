@@ -1,5 +1,7 @@
 // These tests run the real main on a simulated machine.
-import server/scenarios { CommandResult, read_file, run_command, write_file }
+import server/scenarios {
+  CommandResult, becomes_true, read_file, run_command, start_command, write_file,
+}
 import ./proofreader
 import ./reader
 import ./svg
@@ -107,6 +109,7 @@ table BadRun | arguments: Str                     | message: Str {
   unknown    | "play park zz"                     | "turn 2: can't play zz: a move is park, or n, e, s or w and a distance from 1 to 6"
   too_far    | "watch e3"                         | "turn 1: can't play e3: the rover has too few clean panels to drive that far"
   rock       | "solve s1"                         | "turn 1: can't play s1: a rock is in the way"
+  opening    | "challenge e1 park e5"             | "turn 3: can't play e5: the rover has too few clean panels to drive that far"
   too_late   | "play e1 p s2 e1 p s1 p p p p p p" | "turn 12: can't play p: the match is over"
 }
 
@@ -120,6 +123,7 @@ test "a bad move is refused, with its turn and the reason" with scenarios {
 
 test "a bad option is refused" with scenarios {
   with_tool(() => {
+    expect on_day_1(each("challenge --as rock", "challenge --rival lucky")).exit_code == 2
     expect on_day_1(each("", "dance", "play --seed -1", "watch --mo lucky")).exit_code == 2
   })
 }
@@ -164,5 +168,94 @@ test "an escape in the south-west has room for its noise" with scenarios {
 test "the flag doesn't hide the fatal turn's noise" with scenarios {
   with_tool(() => {
     expect clashes_in("play --seed 599 --crater bowl p p p p p p p e1 p p p p") == []
+  })
+}
+
+// Returns all that a challenge prints when this is typed.
+fn transcript(arguments: Str, typed: [u8]) -> Text {
+  result = run_command("challenge {arguments}", input: typed)
+  expect result.exit_code == 0 and result.stderr == ""
+  result.stdout
+}
+
+test "a challenge that's won ends with the rest of the story, and reads no more" with scenarios {
+  with_tool(() => {
+    expect transcript("--seed 4 --as mo --rival dozy park park n1 park park park park", "park\ny\n")
+      == """
+        You are Mo. Type a move, hint, undo or quit.
+         1. Pip parks, and a lump falls on e2.
+         2. Mo parks, and a lump falls on c2.
+         3. Pip drives 1 north.
+         4. Mo parks, and a lump falls on d4.
+         5. Pip parks, and a lump falls on d2.
+         6. Mo parks, and a lump lands on Pip!
+         7. Pip parks, and a lump falls on e1.
+
+          a b c d e
+        1 # . . P 1
+        2 . o 1 1 1
+        3 . . . o .
+        4 . . M 1 #
+        Dust: Pip 2, Mo 1
+        Forecast: N2 W3 S3 W2 N3 S2 S3
+        Turn 8, Mo: park n1 e1 w1 n2 w2 n3
+         8. Mo parks, and a lump falls on c2.
+        Mo is spotless, and calls home!
+        Moves: park park n1 park park park park park
+        Pip threw it away on turn 1, by parking.
+        The escape was driving 1 west, which keeps a draw.
+        Best play: w1 park park park park park e2 park park w2 park park park park
+
+        """
+  })
+}
+
+test "a bad opening is refused before a challenge prints anything" with scenarios {
+  with_tool(() => {
+    refused = run_command("challenge e1 park e5", input: "park\n")
+    expect refused.exit_code == 1 and refused.stdout == "" and refused.stderr.contains("e5")
+    expect refused == run_command("play e1 park e5")
+  })
+}
+
+test "a challenge shows each turn before it waits" with scenarios {
+  with_tool(() => {
+    game = start_command("challenge")
+    expect becomes_true(1s, () => game.stdout().ends_with("Turn 1, Pip: park e1 s1\n"))
+    game.type_text("e1\n")
+    expect becomes_true(1s, () => game.stdout().ends_with("Turn 3, Pip: park n1 s1 w1 s2\n"))
+    game.type_text("quit\n")
+    expect game.wait_for_exit(1s) == 0
+  })
+}
+
+test "capitals, spaces, empty lines and line endings make no difference" with scenarios {
+  typed = each(" E1\t\n", "\n \n\r\ne1\r\n", "e1", "e1\n QUIT \npark\n")
+  with_tool(() => { expect transcript("", typed) == transcript("", "e1\n") })
+}
+
+test "a line that isn't UTF-8 is just a typo" with scenarios {
+  with_tool(() => {
+    expect transcript("", [0xff, 0, '\n', 'p']) == transcript("", "jump\np")
+  })
+}
+
+// The words after "Moves: ", where a story last has them.
+fn moves_in(told: Str) -> List<Text> {
+  line = told.lines().last_where(line => line.starts_with("Moves: ")) else return []
+  line.trim_prefix("Moves: ").words().map(word => Text(word))
+}
+
+test "the rival makes the move that watch would make next" with scenarios {
+  (player, skill) = (each(Player.all), each(Skill.all))
+  day = "--seed {each(2, 14)}"
+  with_tool(() => {
+    moves = moves_in(transcript("{day} --as {player} --rival {skill}", "park\n".repeat(7)))
+    expect moves.size >= 7
+    for at, move in moves {
+      if rules.mover_on(at) == player { continue }
+      watched = story("watch {day} --{player.rival()} {skill} {moves[..at].join(" ")}")
+      expect moves_in(watched)[at] == move
+    }
   })
 }

@@ -11,6 +11,9 @@ pub fn write(move: Move) -> Text {
 
 pub fn write_all(moves: [Move]) -> Text { moves.map(move => write(move)).join(" ") }
 
+// The reason that's given for a word that isn't a move.
+pub const reminder = "a move is park, or n, e, s or w and a distance from 1 to 6"
+
 // Also accepts "p" for "park", and capitals.
 pub fn read(word: Str) -> Move? {
   lower = word.lower_ascii()

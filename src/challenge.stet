@@ -1,0 +1,85 @@
+// A match between a player and the computer. It's given what the player types, and returns what to
+// print.
+import random
+import ./commentary
+import ./computer { Skill }
+import ./duel { Duel }
+import ./notation
+import ./rules { Move, Player }
+
+pub type Request = play(Move) | quit | typo
+
+// The line is none at the end of the input.
+pub fn request(line: Str?) -> Request {
+  word = (line else return :quit).trim().lower_ascii()
+  if notation.read(word) is some(move) { return :play(move) }
+  if word == "quit" { :quit } else { :typo }
+}
+
+// What a challenge is waiting for.
+pub type Stage = players_turn | finished
+
+// The generator never advances. Each of the rival's moves starts from it afresh, as `watch` does
+// after an opening, so it doesn't matter how the match got to where it is.
+pub data Rival { skill: Skill, rng: random.Rng }
+
+pub type Challenge {
+  pub readonly player: Player,
+  pub readonly rival: Rival,
+  pub readonly duel: Duel,
+  pub readonly stage: Stage,
+}
+
+// Also returns all that's printed before the first wait.
+pub fn begin(take opening: Duel, player: Player, take rival: Rival) -> (Challenge, Text) {
+  var game = Challenge { player, rival, duel: opening, stage: :finished }
+  reply = game.carry_on(0)
+  (game, "You are {player.title}. Type a move, hint, undo or quit.\n{reply}")
+}
+
+pub fn Challenge.answer(edit self, request: Request) -> Text {
+  require @stage != :finished
+
+  match request {
+    :play(move) => @play(move)
+    :quit => @end()
+    :typo => @refuse(notation.reminder)
+  }
+}
+
+fn Challenge.play(edit self, move: Move) -> Text {
+  told = @duel.moves.size
+  @duel.play(move) catch refusal { return @refuse(refusal.reason) }
+  @carry_on(told)
+}
+
+// Lets the rival move if it's due to, and goes on to the player's turn or the ending. The first
+// `told` moves have been printed already.
+fn Challenge.carry_on(edit self, told: Size) -> Text {
+  now = @duel.now()
+  if not now.is_over() and now.mover() != @player {
+    move = computer.next_move(@duel.day, now, @rival.skill, @rival.rng)
+    @duel.play(move) catch _ { panic("the computer only chooses legal moves") }
+  }
+
+  turns = commentary.turns_from(@duel, told)
+  turns + if @duel.now().is_over() { @end() } else { @start_turn() }
+}
+
+fn Challenge.start_turn(edit self) -> Text {
+  @stage = :players_turn
+  "\n{commentary.board(@duel.day, @duel.now())}{@prompt()}"
+}
+
+fn Challenge.end(edit self) -> Text {
+  @stage = :finished
+  commentary.epilogue(@duel)
+}
+
+fn Challenge.refuse(self, reason: Str) -> Text { "Can't do that: {reason}.\n{@prompt()}" }
+
+fn Challenge.prompt(self) -> Text {
+  now = @duel.now()
+  moves = notation.write_all(now.legal_moves(@duel.day))
+  "Turn {now.turns_played + 1}, {@player.title}: {moves}\n"
+}
