@@ -5,15 +5,20 @@ import ./commentary
 import ./computer { Skill }
 import ./duel { Duel }
 import ./notation
-import ./rules { Move, Player }
+import ./rules { Day, Move, Player, Position }
+import ./solver { Solver }
 
-pub type Request = play(Move) | quit | typo
+pub type Request = play(Move) | hint | quit | typo
 
 // The line is none at the end of the input.
 pub fn request(line: Str?) -> Request {
   word = (line else return :quit).trim().lower_ascii()
   if notation.read(word) is some(move) { return :play(move) }
-  if word == "quit" { :quit } else { :typo }
+  match word {
+    "hint" => :hint
+    "quit" => :quit
+    else => :typo
+  }
 }
 
 // What a challenge is waiting for.
@@ -42,6 +47,7 @@ pub fn Challenge.answer(edit self, request: Request) -> Text {
 
   match request {
     :play(move) => @play(move)
+    :hint => "{hint(@duel.day, @duel.now()).text()}\n{@prompt()}"
     :quit => @end()
     :typo => @refuse(notation.reminder)
   }
@@ -82,4 +88,24 @@ fn Challenge.prompt(self) -> Text {
   now = @duel.now()
   moves = notation.write_all(now.legal_moves(@duel.day))
   "Turn {now.turns_played + 1}, {@player.title}: {moves}\n"
+}
+
+// The mover's best moves, and what they're worth.
+type Hint = win(List<Move>) | draw(List<Move>) | hopeless
+
+fn hint(day: Day, position: Position) -> Hint {
+  var solver = Solver(day)
+  match solver.verdict(position) {
+    :won(winner) if winner == position.mover() => :win(solver.best_moves(position))
+    :won(_) => :hopeless
+    :draw => :draw(solver.best_moves(position))
+  }
+}
+
+fn Hint.text(self) -> Text {
+  match self {
+    :win(moves) => "Hint (win): {notation.write_all(moves)}"
+    :draw(moves) => "Hint (draw): {notation.write_all(moves)}"
+    :hopeless => "Hint: nothing saves you now."
+  }
 }

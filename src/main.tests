@@ -259,3 +259,79 @@ test "the rival makes the move that watch would make next" with scenarios {
     }
   })
 }
+
+test "a hint lists the moves that keep a draw, and the end of input stops" with scenarios {
+  with_tool(() => {
+    expect transcript("", "hint\ne1\n") == """
+      You are Pip. Type a move, hint, undo or quit.
+
+        a b c d e
+      1 # . . . #
+      2 P . o . .
+      3 . . . . .
+      4 # M . . #
+      Dust: Pip 4, Mo 4
+      Forecast: S3 S3 S3 W2 S2 E3 W2 N3 W3 E3 W3 E3 W3 W2
+      Turn 1, Pip: park e1 s1
+      Hint (draw): e1
+      Turn 1, Pip: park e1 s1
+       1. Pip drives 1 east.
+       2. Mo drives 2 east.
+
+        a b c d e
+      1 # . . . #
+      2 . P o . .
+      3 . . . . .
+      4 # . . M #
+      Dust: Pip 4, Mo 4
+      Forecast: S3 W2 S2 E3 W2 N3 W3 E3 W3 E3 W3 W2
+      Turn 3, Pip: park n1 s1 w1 s2
+      To be continued. It's Pip's turn.
+      Moves: e1 e2
+
+      """
+  })
+}
+
+test "a line that can't be played is refused with play's reason, and costs no turn" with scenarios {
+  with_tool(() => {
+    expect transcript("", "w1\ne2\n\ne3\njump\ne1 park\n  P \nhint\nQuit\n") == """
+      You are Pip. Type a move, hint, undo or quit.
+
+        a b c d e
+      1 # . . . #
+      2 P . o . .
+      3 . . . . .
+      4 # M . . #
+      Dust: Pip 4, Mo 4
+      Forecast: S3 S3 S3 W2 S2 E3 W2 N3 W3 E3 W3 E3 W3 W2
+      Turn 1, Pip: park e1 s1
+      Can't do that: the rim is in the way.
+      Turn 1, Pip: park e1 s1
+      Can't do that: a rock is in the way.
+      Turn 1, Pip: park e1 s1
+      Can't do that: the rover has too few clean panels to drive that far.
+      Turn 1, Pip: park e1 s1
+      Can't do that: a move is park, or n, e, s or w and a distance from 1 to 6.
+      Turn 1, Pip: park e1 s1
+      Can't do that: a move is park, or n, e, s or w and a distance from 1 to 6.
+      Turn 1, Pip: park e1 s1
+       1. Pip parks, and a lump falls on a3.
+       2. Mo drives 2 east.
+
+        a b c d e
+      1 # . . . #
+      2 P . o . .
+      3 1 . . . .
+      4 # . . M #
+      Dust: Pip 3, Mo 4
+      Forecast: S3 W2 S2 E3 W2 N3 W3 E3 W3 E3 W3 W2
+      Turn 3, Pip: park e1 s1
+      Hint (draw): park e1
+      Turn 3, Pip: park e1 s1
+      To be continued. It's Pip's turn.
+      Moves: park e2
+
+      """
+  })
+}
