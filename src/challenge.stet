@@ -5,10 +5,11 @@ import ./commentary
 import ./computer { Skill }
 import ./duel { Duel }
 import ./notation
+import ./postmortem
 import ./rules { Day, Move, Player, Position }
 import ./solver { Solver }
 
-pub type Request = play(Move) | hint | quit | typo
+pub type Request = play(Move) | hint | undo | yes | quit | typo
 
 // The line is none at the end of the input.
 pub fn request(line: Str?) -> Request {
@@ -16,13 +17,15 @@ pub fn request(line: Str?) -> Request {
   if notation.read(word) is some(move) { return :play(move) }
   match word {
     "hint" => :hint
+    "undo" => :undo
+    "y" => :yes
     "quit" => :quit
     else => :typo
   }
 }
 
-// What a challenge is waiting for.
-pub type Stage = players_turn | finished
+// What a challenge is waiting for. A retry is offered from the move with this index.
+pub type Stage = players_turn | offering_retry(Size) | finished
 
 // The generator never advances. Each of the rival's moves starts from it afresh, as `watch` does
 // after an opening, so it doesn't matter how the match got to where it is.
@@ -45,11 +48,18 @@ pub fn begin(take opening: Duel, player: Player, take rival: Rival) -> (Challeng
 pub fn Challenge.answer(edit self, request: Request) -> Text {
   require @stage != :finished
 
+  if @stage is :offering_retry(flagged) {
+    if request == :yes { return @go_back(flagged) }
+    @stage = :finished
+    return ""
+  }
+
   match request {
     :play(move) => @play(move)
     :hint => "{hint(@duel.day, @duel.now()).text()}\n{@prompt()}"
+    :undo => @undo()
     :quit => @end()
-    :typo => @refuse(notation.reminder)
+    :yes | :typo => @refuse(notation.reminder)
   }
 }
 
@@ -72,14 +82,33 @@ fn Challenge.carry_on(edit self, told: Size) -> Text {
   turns + if @duel.now().is_over() { @end() } else { @start_turn() }
 }
 
+// It's the player's turn, so their rover's last move is the one before last.
+fn Challenge.undo(edit self) -> Text {
+  last_own = Size.of(@duel.moves.size - 2) else return "Nothing to undo.\n{@prompt()}"
+  @go_back(last_own)
+}
+
+// Takes back the player's move with this index, and everything after it.
+fn Challenge.go_back(edit self, at: Size) -> Text {
+  @duel.rewind(at)
+  turn = @start_turn()
+  "Back to turn {@duel.now().turns_played + 1}.\n{turn}"
+}
+
 fn Challenge.start_turn(edit self) -> Text {
   @stage = :players_turn
   "\n{commentary.board(@duel.day, @duel.now())}{@prompt()}"
 }
 
 fn Challenge.end(edit self) -> Text {
+  epilogue = commentary.epilogue(@duel)
+  if postmortem.find_blunder(@duel) is some(blunder) and blunder.loser == @player {
+    @stage = :offering_retry(blunder.at)
+    return "{epilogue}Retry from turn {@duel.positions[blunder.at].turns_played + 1}? (y/n)\n"
+  }
+
   @stage = :finished
-  commentary.epilogue(@duel)
+  epilogue
 }
 
 fn Challenge.refuse(self, reason: Str) -> Text { "Can't do that: {reason}.\n{@prompt()}" }

@@ -36,3 +36,64 @@ test "whoever types what the hints say from dawn never loses" {
 
   expect game.duel.now().is_over() and game.duel.now().ending() != :won(player.rival())
 }
+
+// The moves that stand, from the ticket's words. It keeps nothing else, and plays them all again
+// whenever it needs the match.
+type Model { dawn: Duel, player: Player, rival: Rival, moves: List<Move> }
+
+fn Model.duel(self) -> Duel {
+  var duel = copy @dawn
+  for move in @moves { duel.play(move) }
+  duel
+}
+
+// If it's the rival's turn, this watches the rest of the match and keeps the first move.
+fn Model.let_rival_move(edit self) {
+  var watched = @duel(), rng = copy @rival.rng
+  if watched.now().is_over() or watched.now().mover() == @player { return }
+  computer.finish(edit watched, @rival.skill, @rival.skill, edit rng)
+  @moves.push(watched.moves[@moves.size])
+}
+
+// Returns false if the line stops the challenge.
+fn Model.read(edit self, line: Str) -> Bool {
+  duel = @duel()
+  if duel.now().is_over() {
+    if line != "y" { return false }
+    flag = postmortem.find_blunder(duel) else panic("a defeat has a flag")
+    @moves.truncate(flag.at)
+  } else if line == "undo" {
+    own = duel.positions[..@moves.size].find_last_where(before => before.mover() == @player)
+    if own is some(at) { @moves.truncate(at) }
+  } else if notation.read(line) is some(move) and duel.now().allows(duel.day, move) {
+    @moves.push(move)
+    @let_rival_move()
+  }
+
+  @duel().now().ending() is none or @duel().now().ending() == :won(@player.rival())
+}
+
+const typed_lines = "park park park park park n1 e1 s1 w1 e2 w2 n6 undo undo hint y y oops"
+
+test "the moves that stand agree with a plain model, whatever is typed" {
+  number = each(0..60)
+  (player, skill) = (Player.all[number % 2], Skill.all[number % 3])
+  var rng = random.new(u64(number))
+  dawn = deal.fair_start(Site.all[number % 5], edit rng)
+  var model = Model { dawn, player, rival: Rival { skill, rng }, moves: [] }
+  model.moves.grow_by(rng.below(6), :park)
+  var (game, _) = begin(model.duel(), player, model.rival)
+  model.let_rival_move()
+  for _ in 0..40 {
+    is_retry = game.stage is :offering_retry(_) and rng.below(4) > 0
+    line = if is_retry { "y" } else { rng.choice(typed_lines.words().list()) else "" }
+    printed = game.answer(request(line))
+    goes_on = model.read(line)
+    expect game.duel == model.duel() and (game.stage != :finished) == goes_on
+    if not goes_on { return }
+
+    // Whatever it took to get here, resuming from these moves asks the same question.
+    (_, resumed) = begin(model.duel(), player, model.rival)
+    expect printed.lines().last() == resumed.lines().last()
+  }
+}

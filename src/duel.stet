@@ -37,3 +37,12 @@ pub fn Duel.play(edit self, move: Move) {
   @positions.push(@now().after_if_legal(@day, move) else panic("the move wasn't refused"))
   @moves.push(move)
 }
+
+// Keeps only the first `count` moves.
+pub fn Duel.rewind(edit self, count: Size) {
+  require count <= @moves.size
+  claim @moves.size == count and (old self).continues(self)
+
+  @moves.truncate(count)
+  @positions.truncate(count + 1)
+}
