@@ -29,7 +29,7 @@ type Command =
   | watch(moves: List<Text>, Watch)  // let the computer play a match, after any moves given
   | solve(moves: List<Text>)         // say who can force a win after these moves
   // type your own moves against the computer, after any given
-  | challenge(moves: List<Text>, Sides)
+  | challenge(moves: List<Text>, Contest)
 
 data Play {
   out: cli.File?,  // save the comic here and print the story, instead of printing the comic
@@ -41,7 +41,8 @@ data Watch {
   mo: Skill = :canny,   // how well Mo plays
 }
 
-data Sides {
+data Contest {
+  out: cli.File?,         // keep the comic so far in this file
   player: Player = :pip,  // your rover
   rival: Skill = :canny,  // how well the other rover plays
 }
@@ -52,7 +53,7 @@ Options is cli.Cli {
 
 Play is cli.Cli { out as "-o --out" }
 Watch is cli.Cli { out as "-o --out", pip as "--pip", mo as "--mo" }
-Sides is cli.Cli { player as "--as", rival as "--rival" }
+Contest is cli.Cli { out as "-o --out", player as "--as", rival as "--rival" }
 
 // Each use of the seed has its own stream, so that changing one leaves the others alone.
 type Stream = site | day | players
@@ -92,17 +93,25 @@ fn Options.replay(self, words: [Text]) -> Duel {
 }
 
 fn Options.publish(self, duel: Duel, out: cli.File?) {
-  svg = comic.draw(duel, @site(), @seed)
-  file = out else return io.write_stdout(svg)
-  io.save_or_print(file.path(), add => add(svg))
+  file = out else return io.write_stdout(@draw(duel))
+  @save(duel, file)
   io.write_stdout(commentary.story(duel))
 }
 
+fn Options.draw(self, duel: Duel) -> Text { comic.draw(duel, @site(), @seed) }
+
+fn Options.save(self, duel: Duel, file: cli.File) {
+  svg = @draw(duel)
+  io.save_or_print(file.path(), add => add(svg))
+}
+
 // Plays a match against whoever is typing.
-fn Options.host(self, opening: Duel, sides: Sides) {
-  rival = challenge.Rival { skill: sides.rival, rng: generator(@seed, :players) }
-  var (game, reply) = challenge.begin(opening, sides.player, rival)
+fn Options.host(self, opening: Duel, contest: Contest) {
+  rival = challenge.Rival { skill: contest.rival, rng: generator(@seed, :players) }
+  var (game, reply) = challenge.begin(opening, contest.player, rival)
   loop {
+    // The comic comes first, so that it's ready for whoever sees the prompt.
+    if contest.out is some(file) { @save(game.duel, file) }
     io.write_stdout(reply)
     if game.stage == :finished { return }
     reply = game.answer(challenge.request(typed_line()))
@@ -134,7 +143,7 @@ fn run(options: Options) uses files, Stdin, Stdout {
       options.publish(duel, watch.out)
     }
     :solve(moves) => io.write_stdout(commentary.analysis(options.replay(moves)))
-    :challenge(moves, sides) => options.host(options.replay(moves), sides)
+    :challenge(moves, contest) => options.host(options.replay(moves), contest)
   }
 }
 

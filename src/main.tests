@@ -48,7 +48,7 @@ test "a comic that can't be saved is reported, and a bad move saves nothing" wit
 }
 
 test "a comic replaces the file that's there, unless a move is bad" with scenarios {
-  command = each("play", "watch")
+  command = each("play", "watch", "challenge")
   bad_moves = each("e1 zz", "e1 e6 park", "{first_match} park")
   with_tool(() => {
     older = "an older, longer comic\n".repeat(10_000)
@@ -56,8 +56,9 @@ test "a comic replaces the file that's there, unless a move is bad" with scenari
     refused = on_day_1("{command} {bad_moves} -o comic.svg")
     expect refused.exit_code == 1 and refused.stdout == "" and read_file("comic.svg") == older
 
-    _ = story("{command} e1")
-    expect read_file("comic.svg") == on_day_1("{command} e1").stdout
+    told = story("{command} e1")
+    drawn = if command == "challenge" { "play {moves_in(told).join(" ")}" } else { "{command} e1" }
+    expect read_file("comic.svg") == on_day_1(drawn).stdout
   })
 }
 
@@ -531,5 +532,46 @@ test "only y accepts a retry, and any other answer stops without a word" with sc
     expect transcript(lost, "{declined}\ny\n") == transcript(lost, "")
     expect transcript(lost, "\n Y \n").contains("(y/n)\nBack to turn 1.\n")
     expect transcript("", "y") == transcript("", "jump")
+  })
+}
+
+test "whenever a challenge waits, and at its end, the file has play's comic of the moves that stand"
+    with scenarios {
+  with_tool(() => {
+    game = start_command("challenge --seed 6 p p p p p p -o comic.svg")
+    for (typed, question, moves) in [
+      ("", "Turn 7", "p p p p p p"),
+      ("hint\n", "Turn 7", "p p p p p p"),
+      ("park\n", "Retry", "p p p p p p p p"),
+      ("y\n", "Turn 3", "p p"),
+      ("undo\n", "Turn 1", ""),
+      ("oops\n", "Turn 1", ""),
+      ("quit\n", "To be continued", ""),
+    ] {
+      seen = if typed == "" { 0 } else { game.stdout().size }
+      game.type_text(typed)
+      expect becomes_true(1s, () => game.stdout()[seen..].contains(question))
+      expect read_file("comic.svg") == run_command("play --seed 6 {moves}").stdout
+      write_file("comic.svg", "scribbled on")
+    }
+
+    expect game.wait_for_exit(1s) == 0
+  })
+}
+
+test "saving the comic doesn't change what a challenge prints" with scenarios {
+  typed = "park\n".repeat(7)
+  with_tool(() => {
+    printed = transcript("--as mo --crater twins", typed)
+    expect transcript("--as mo --crater twins -o comic.svg", typed) == printed
+    expect read_file("comic.svg")
+      == run_command("play --crater twins {moves_in(printed).join(" ")}").stdout
+  })
+}
+
+test "a challenge whose comic can't be saved exits with 3" with scenarios {
+  with_tool(() => {
+    unsaved = run_command("challenge -o missing/comic.svg", input: "e1\n")
+    expect unsaved.exit_code == 3 and unsaved.stdout == "" and unsaved.stderr.contains("missing")
   })
 }

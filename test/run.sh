@@ -23,3 +23,32 @@ code=0
 "$PROGRAM" play e6 2> error.txt || code=$?
 test $code = 1
 grep -q 'too few clean panels' error.txt
+
+# A challenge through real pipes. Each prompt arrives before the answer is typed, with the comic
+# already saved, and a save that fails in the middle of the match exits with 3.
+mkdir comics
+mkfifo typed printed
+"$PROGRAM" challenge -o comics/live.svg < typed > printed 2> error.txt &
+game=$!
+exec 3> typed 4< printed
+wait_for() {
+  while read -r line <&4; do
+    case $line in "$1"*) return ;; esac
+  done
+  return 1
+}
+wait_for 'Turn 1, Pip:'
+echo e1 >&3
+wait_for 'Turn 3, Pip:'
+"$PROGRAM" play e1 e2 | cmp - comics/live.svg
+rm -r comics
+echo park >&3
+code=0
+wait $game || code=$?
+test $code = 3
+exec 3>&- 4<&-
+
+# Neither a very long line nor a very long session changes the match.
+python3 -c 'print("x" * 1_000_000); print("hint\npark\nundo\n" * 200 + "e1")' |
+  "$PROGRAM" challenge > story.txt
+test "$(tail -n 1 story.txt)" = 'Moves: e1 e2'
