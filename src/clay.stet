@@ -79,7 +79,7 @@ fn tile(square: Square) -> Html {
   """
     <use href="#tile" x="{at.x}" y="{at.y}"/>
     <use href="#thumbprint" opacity=".5" transform="translate({print.x} {print.y}) rotate({square.index() * 77}) scale(1.5)"/>
-    <text x="{at.x - 27}" y="{at.y + 21}" font-size="9" fill="#a37a50">{square.label()}</text>
+    <text x="{at.x + 5}" y="{at.y + 22}" font-size="17" font-weight="bold" fill="#5a2f1c">{square.label()}</text>
 
     """
 }

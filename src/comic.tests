@@ -93,6 +93,26 @@ test "the crater is drawn as a map, with north at the top and no tiles on the ri
   }
 }
 
+// How bright a color such as "#f3d9b0" looks, as the Web Content Accessibility Guidelines have it.
+fn luminance(color: Str) -> F64 {
+  [(1, 0.2126), (3, 0.7152), (5, 0.0722)].sum(((at, weight)) => {
+    level = F64(color[at..at + 2].parse_digits(16) else panic("not a color")) / 255.0
+    weight * ((level + 0.055) / 1.055).pow(2.4)
+  })
+}
+
+test "a square's label is larger than a caption, and stands out from its tile" {
+  (_, page) = sample(each(0..Site.all.size))
+  tile = page.header.first_where(shape => shape.attribute("id") == "tile") else panic("no tile")
+  expect page.panels[0].labels.size == page.tiles.size
+  for label in page.panels[0].labels {
+    expect svg.number(label.attribute("font-size")) > 14.0
+    contrast =
+      (luminance(tile.attribute("fill")) + 0.05) / (luminance(label.attribute("fill")) + 0.05)
+    expect contrast >= 7.0
+  }
+}
+
 test "every rock, rover and lump is drawn where it was after that turn" {
   (played, page) = sample(each(0..sample_count))
   for at, position in played.positions {
@@ -360,7 +380,9 @@ test "the panels are in reading order, on the page and clear of each other" {
 // Few matches have a flag or an escape in a tight spot, so this reads more of them.
 test "no words are printed over, in any panel" {
   (_, page) = sample(each(0..5 * sample_count))
-  for panel in page.panels { expect proofreader.clashes(panel.shapes) == [] }
+  for panel in page.panels {
+    expect proofreader.clashes(panel.labels + panel.shapes) == []
+  }
 }
 
 test "no words are printed over in the header, however long the seed is" {

@@ -1,16 +1,17 @@
 // Looks at a comic as its reader would. It knows the props by name, but shares no measurements with
 // the code that draws them: a thing is on the square whose tile it stands on, by that tile's label.
-import ./svg { Shape, Spot }
+import ./svg { Frame, Shape, Spot }
 
 // `tiles` has the center of each tile, as the page models it, by its label.
 pub data Page { header: List<Shape>, tiles: Map<Text, Spot>, panels: List<View> }
 
-// One panel. `tiles` has where they are on the page, and is empty in a close-up.
-pub data View { shapes: List<Shape>, tiles: Map<Text, Spot> }
+// One panel. `tiles` and `labels` have where those are on the page, and are empty in a close-up.
+pub data View { shapes: List<Shape>, tiles: Map<Text, Spot>, labels: List<Shape> = [] }
 
 pub fn read(comic: Str) -> Page {
   shapes = svg.shapes(comic)
-  tiles = labeled_tiles(shapes.filter(shape => shape.within.has("crater")))
+  model = shapes.filter(shape => shape.within.has("crater"))
+  tiles = labeled_tiles(model)
   var header = List<Shape>(), panels = List<View>()
   for shape in take shapes {
     if shape.attribute("class") == "panel" { panels.push(View { shapes: [], tiles: Map() }) }
@@ -21,12 +22,19 @@ pub fn read(comic: Str) -> Page {
 
     if shape.name == "#crater" {
       for label, center in tiles { panel.tiles[label] = shape.frame.place(center.x, center.y) }
+      panel.labels = model.filter(part => part.name == "text").map(label => placed(label, shape))
     }
 
     panel.shapes.push(shape)
   }
 
   Page { header, tiles, panels }
+}
+
+// A part of a prop, as it appears where the prop is used.
+fn placed(part: Shape, usage: Shape) -> Shape {
+  origin = usage.frame.place(part.at().x, part.at().y)
+  Shape { ..part, frame: Frame { ..usage.frame, origin }, within: usage.within }
 }
 
 fn labeled_tiles(model: [Shape]) -> Map<Text, Spot> {

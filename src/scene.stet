@@ -153,7 +153,9 @@ fn noise(sound: Str, square: Square, position: Position, reserved: Area?) -> Htm
   size = if sound.ends_with("!") { 23 } else { 17 }
   var busy = squares.filter(dusty => position.fallen_on(dusty) > 0).map(dusty => clay.ground(dusty))
   busy.extend([clay.deck(position.pip.square), clay.deck(position.mo.square)])
-  spots = [(0, 50), (76, -22), (-76, -22), (70, 40), (-70, 40), (0, -88)]
+
+  // Each spot is at the back of a row, clear of the squares' labels, which are at the front.
+  spots = [(0, 53), (76, -7), (-76, -7), (70, 53), (-70, 53), (0, -67)]
     .map(((dx, dy)) => clay.center(square).moved(dx, dy))
     .filter(at => 50 <= at.x <= scene_width - 50)
     .filter(at => not (reserved is some(area) and area.overlaps(noise_area(sound, size, at))))
