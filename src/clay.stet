@@ -15,6 +15,24 @@ pub fn Point.moved(self, dx: Int, dy: Int) -> Point { Point { x: @x + dx, y: @y 
 
 pub data Area { top_left: Point, bottom_right: Point }
 
+pub fn Area.around(middle: Point, reach: Int) -> Area {
+  Area { top_left: middle.moved(-reach, -reach), bottom_right: middle.moved(reach, reach) }
+}
+
+// The smallest area that holds both.
+pub fn Area.joined(self, other: Area) -> Area {
+  Area {
+    top_left: Point {
+      x: min(@top_left.x, other.top_left.x),
+      y: min(@top_left.y, other.top_left.y),
+    },
+    bottom_right: Point {
+      x: max(@bottom_right.x, other.bottom_right.x),
+      y: max(@bottom_right.y, other.bottom_right.y),
+    },
+  }
+}
+
 pub fn Area.overlaps(self, other: Area) -> Bool {
   max(@top_left.x, other.top_left.x) < min(@bottom_right.x, other.bottom_right.x)
     and max(@top_left.y, other.top_left.y) < min(@bottom_right.y, other.bottom_right.y)
@@ -101,6 +119,11 @@ pub fn ground(square: Square) -> Point { center(square).moved(0, -16) }
 pub fn wheels(square: Square) -> Point { center(square).moved(0, 19) }
 pub fn deck(square: Square) -> Point { wheels(square).moved(0, -32) }
 pub fn head(square: Square) -> Point { wheels(square).moved(0, -60) }
+
+// The room that a rock takes.
+pub fn rock_area(square: Square) -> Area {
+  Area { top_left: center(square).moved(-30, -37), bottom_right: center(square).moved(31, 23) }
+}
 
 // The rocks, fallen dust and rovers, from the back of the crater to the front.
 pub fn pieces(crater: Crater, position: Position, moods: Moods) -> Html {

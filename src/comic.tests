@@ -203,6 +203,22 @@ fn expect_trail(panel: View, flight: Flight?, mover: Player, gust: Gust) {
   }
 }
 
+test "wherever the rovers are and however it blows, a trail joins its ends and crosses no rock" {
+  (site, toward, strength) = (each(Site.all), each(Direction.all), each(1..=3))
+  day = scenes.steady_day(site.map, toward, strength)
+  model = clay.crater_model(day.crater).text()
+  for pip in day.crater.floor() {
+    for mo in day.crater.floor() {
+      if pip == mo { continue }
+      before = Position.at_dawn(pip, mo)
+      panel =
+        reader.read("{model}<g class='panel'>{scene.turn(day, before, :park).text()}</g>").panels[0]
+      expect not panel.trail_crosses_a_rock()
+      expect_trail(panel, before.flight(day), :pip, before.gust(day))
+    }
+  }
+}
+
 fn scores_of(position: Position) -> List<Text> {
   ["pip: Pip {position.pip.dust}", "mo: Mo {position.mo.dust}"]
 }

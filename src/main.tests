@@ -138,6 +138,13 @@ test "the first match that anyone sees has some of everything" with scenarios {
   })
 }
 
+test "no trail flies over the rock in the first match that anyone sees" with scenarios {
+  with_tool(() => {
+    expect not reader.read(run_command("watch").stdout).panels
+      .any(panel => panel.trail_crosses_a_rock())
+  })
+}
+
 test "a rover that's been hit doesn't look as if it could drive farther than it can"
     with scenarios {
   with_tool(() => {

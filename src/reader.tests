@@ -202,6 +202,28 @@ pub fn View.trail(self) -> List<Spot> {
     .map(crumb => crumb.at())
 }
 
+// Whether a crumb touches a rock, or the line from one crumb to the next does.
+pub fn View.trail_crosses_a_rock(self) -> Bool {
+  crumbs = @foreground().filter(shape => shape.name == "circle" and owner(shape) is none)
+  for at, crumb in crumbs {
+    step = crumbs[min(at + 1, crumbs.size - 1)].at().minus(crumb.at())
+    reach = svg.number(crumb.attribute("r")) + 0.65
+    for rock in @props("#rock") {
+      for tenths in 0..10 {
+        spot = crumb.frame.place(step.x * F64(tenths) / 10.0, step.y * F64(tenths) / 10.0)
+        if distance_from_rock(spot.minus(rock.at())) < reach { return true }
+      }
+    }
+  }
+
+  false
+}
+
+// This is the box around props.svg's #rock, with its pebble.
+fn distance_from_rock(spot: Spot) -> F64 {
+  spot.distance(Spot { x: spot.x.clamp(-29.0, 30.0), y: spot.y.clamp(-36.0, 22.0) })
+}
+
 // Follows a trail to both of its ends. Its crumbs are evenly timed along a cubic curve, which
 // starts two steps before the first of them and ends one step after the last.
 pub fn ends_of(trail: [Spot]) -> (Spot, Spot) {

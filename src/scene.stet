@@ -4,6 +4,7 @@ import ./clay { Area, Mood, Moods, Point, scene_width }
 import ./commentary { Event }
 import ./crater { Direction, Square, squares }
 import ./rules { Day, Distance, Move, Position }
+import ./trail
 
 const horizon = 104
 
@@ -66,11 +67,15 @@ fn gust_marks(day: Day, before: Position) -> Marks {
   under = breezes(wind, from)
   match before.flight(day) {
     :sheltered => Marks { under, over: "", loudest: from }
-    :bounced => Marks { under, over: rebound(from, wind), loudest: from }
-    :hit => Marks { under, over: lob(clay.deck(from), clay.head(target)), loudest: target }
+    :bounced => Marks { under, over: trail.rebound(day.crater, from, wind), loudest: from }
+    :hit => Marks {
+      under,
+      over: trail.lob(day.crater, from, wind, target, clay.head(target)),
+      loudest: target,
+    }
     :fell(square) => Marks {
       under,
-      over: lob(clay.deck(from), clay.ground(square)),
+      over: trail.lob(day.crater, from, wind, square, clay.ground(square)),
       loudest: square,
     }
   }
@@ -88,36 +93,6 @@ fn breezes(wind: Direction, square: Square) -> Html {
 
 fn breeze(at: Point, wind: Direction) -> Html {
   "<use href='#breeze' transform='translate({at.x} {at.y}) rotate({clay.degrees(wind)}) scale(.8)'/>"
-}
-
-// A lump's flight. One that goes north or south bows sideways, so that it doesn't hide the rovers.
-fn lob(from: Point, to: Point) -> Html {
-  middle = Point { x: (from.x + to.x) / 2, y: (from.y + to.y) / 2 }
-  bow = if from.x < scene_width / 2 { 85 } else { -85 }
-  bend = if from.x == to.x { middle.moved(bow, -15) } else { middle.moved(0, -80) }
-  trail(from, bend, bend, to)
-}
-
-fn rebound(square: Square, wind: Direction) -> Html {
-  wall = clay.deck(square).moved(wind.dx * 75, wind.dy * 85 - 14)
-  (dx, dy) = (wind.dy.abs() * 55, wind.dx.abs() * 40)
-  trail(clay.deck(square), wall.moved(dx, dy), wall.moved(-dx, -dy), clay.head(square))
-}
-
-// A row of ever larger crumbs, along a cubic Bézier curve.
-fn trail(a: Point, b: Point, c: Point, d: Point) -> Html {
-  steps = 11
-  var crumbs = List<Html>()
-  for t in 2..steps {
-    u = steps - t
-    x = (u * u * u * a.x + 3 * u * u * t * b.x + 3 * u * t * t * c.x + t * t * t * d.x)
-      / steps.pow(3)
-    y = (u * u * u * a.y + 3 * u * u * t * b.y + 3 * u * t * t * c.y + t * t * t * d.y)
-      / steps.pow(3)
-    crumbs.push("<circle cx='{x}' cy='{y}' r='{(1.6 + 0.36 * F64(t)).to_fixed(1)}'/>")
-  }
-
-  "<g fill='#ff8a24' stroke='#fff4dc' stroke-width='1.3'>{crumbs}</g>"
 }
 
 // Tire tracks, and a puff wherever dust was lying.
