@@ -125,6 +125,16 @@ pub fn rock_area(square: Square) -> Area {
   Area { top_left: center(square).moved(-30, -37), bottom_right: center(square).moved(31, 23) }
 }
 
+// The room that a rover's face takes, with any lump that has splatted on it.
+pub fn face_area(square: Square) -> Area {
+  Area { top_left: head(square).moved(-21, -16), bottom_right: head(square).moved(34, 16) }
+}
+
+// Where a square's dust is seen, in a heap or on a rover's panels.
+pub fn dust_area(square: Square) -> Area {
+  Area { top_left: ground(square).moved(-25, -14), bottom_right: ground(square).moved(25, 14) }
+}
+
 // The rocks, fallen dust and rovers, from the back of the crater to the front.
 pub fn pieces(crater: Crater, position: Position, moods: Moods) -> Html {
   var placed = List<Html>()

@@ -6,6 +6,7 @@ import ./commentary
 import ./crater { Site }
 import ./duel { Duel }
 import ./finale
+import ./flag
 import ./lettering { caption_height, header_height }
 import ./notation
 import ./postmortem { Blunder }
@@ -60,7 +61,8 @@ fn turn_panel(duel: Duel, at: Int, is_fatal: Bool, edit script: Script) -> Panel
   (before, move, after) = (duel.positions[at], duel.moves[at], duel.positions[at + 1])
   lines = script.banter(before.mover(), commentary.event(duel.day, before, move))
   picture: Html = if is_fatal {
-    "{scene.turn(duel.day, before, move, scene.flag_area(before))}{scene.flag(before)}"
+    planted = flag.plant(before.rover(before.mover()).square, after)
+    scene.turn(duel.day, before, move, planted.area(), planted)
   } else {
     scene.turn(duel.day, before, move)
   }
@@ -78,8 +80,8 @@ fn inquest(duel: Duel, blunder: Blunder, edit script: Script) -> List<Panel> {
   line = blunder.what_if(duel)
   (before, escaped) = (line.positions[0], line.positions[1])
   gust = (blunder.loser, before.gust(duel.day))
-  flagged: Html =
-    "{scene.still(duel.day, before, Moods.of(blunder.loser, :glum, :smug))}{scene.flag(before)}"
+  planted = flag.plant(before.rover(blunder.loser).square, before)
+  flagged = scene.still(duel.day, before, Moods.of(blunder.loser, :glum, :smug), planted)
   escape = scene.turn(duel.day, before, blunder.escape, daydream_label_area)
   rest = "It could have gone: {notation.write_all(line.moves)}"
   [

@@ -49,7 +49,8 @@ test "the flag stands where the loser threw it away, and the escape follows it" 
   spot = clay.center(before.rover(blunder.loser).square)
   for at, panel in panels {
     is_flagged = at == blunder.at + 1 or at == panels.size - 3
-    expect panel.contains("'#flag' x='{spot.x + 33}' y='{spot.y + 22}'") == is_flagged
+    expect panel.contains("'#flagged-square' x='{spot.x}' y='{spot.y}'") == is_flagged
+    expect panel.contains("'#flag'") == is_flagged
     expect panel.contains("If only") == (at >= panels.size - 2)
   }
 
@@ -394,10 +395,11 @@ test "the panels are in reading order, on the page and clear of each other" {
 }
 
 // Few matches have a flag or an escape in a tight spot, so this reads more of them.
-test "no words are printed over, in any panel" {
+test "no words are printed over, and the flag covers no face, in any panel" {
   (_, page) = sample(each(0..5 * sample_count))
   for panel in page.panels {
     expect proofreader.clashes(panel.labels + panel.shapes) == []
+    expect not proofreader.flag_covers_a_face(panel.shapes)
   }
 }
 

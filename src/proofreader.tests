@@ -14,7 +14,7 @@ type Print { name: Text, patches: List<Patch> }
 
 // Lists the clashes among these shapes in phrases such as "the flag over BOING!".
 pub fn clashes(shapes: [Shape]) -> List<Text> {
-  prints = shapes.filter_map(shape => print_of(shape))
+  prints = shapes.filter_map(shape => print_of(shape)) + [flag_among(shapes)]
   var found = List<Text>()
   for at, upper in prints {
     for lower in prints[..at] {
@@ -27,18 +27,37 @@ pub fn clashes(shapes: [Shape]) -> List<Text> {
   found
 }
 
-fn print_of(shape: Shape) -> Print? {
-  // These are the pole and the pennant of props.svg's #flag.
-  if shape.name == "#flag" {
-    pole = Patch { middle: shape.frame.place(0.0, -35.0), width: 5.0, height: 70.0 }
-    pennant = Patch { middle: shape.frame.place(17.0, -60.0), width: 34.0, height: 23.0 }
-    return Print { name: "the flag", patches: [pole, pennant] }
-  }
+// The foot, the pole and the pennant, as props.svg models them. It has no patches if there's no
+// flag.
+fn flag_among(shapes: [Shape]) -> Print {
+  patches = shapes.filter_map(shape => match shape.name[..] {
+    "#flag" => Patch { middle: shape.at(), width: 10.0, height: 8.0 }
+    "#pennant-east" => Patch { middle: shape.frame.place(26.0, 18.0), width: 52.0, height: 36.0 }
+    "#pennant-west" => Patch { middle: shape.frame.place(-26.0, 18.0), width: 52.0, height: 36.0 }
+    "rect" if shape.within.has("pole") => {
+      height = svg.number(shape.attribute("height"))
+      Patch { middle: shape.frame.place(2.0, height / 2.0), width: 6.0, height }
+    }
+    else => none
+  })
 
+  Print { name: "the flag", patches }
+}
+
+// Whether any of the flag is on a rover's head, which is 40 by 30, or on a lump that's splatted
+// there.
+pub fn flag_covers_a_face(shapes: [Shape]) -> Bool {
+  flag = flag_among(shapes)
+  shapes.filter(shape => shape.name.starts_with("#face-")).any(face => {
+    splat = if face.name == "#face-splatted" { 13.0 } else { 0.0 }
+    head = Patch { middle: face.frame.place(splat / 2.0, 0.0), width: 40.0 + splat, height: 30.0 }
+    flag.patches.any(patch => patch.overlaps(head))
+  })
+}
+
+fn print_of(shape: Shape) -> Print? {
   // A prop's own lettering isn't on the page where it's modeled.
-  if shape.name != "text" or shape.within.any(id => id is "crater" | "flag" | "snoring") {
-    return none
-  }
+  if shape.name != "text" or shape.within.any(id => id is "crater" | "snoring") { return none }
 
   Print { name: shape.words, patches: letters(shape) }
 }

@@ -7,6 +7,8 @@ text { font-family: 'Chalkboard SE', 'Comic Sans MS', 'Comic Neue', 'DejaVu Sans
 .line { fill: none; stroke-linecap: round; stroke-linejoin: round; }
 .ink { fill: none; stroke: #33222b; stroke-width: 1.7; stroke-linecap: round; }
 .noise { font-weight: bold; text-anchor: middle; fill: #ffe15a; stroke: #7a2a12; stroke-width: 5; stroke-linejoin: round; paint-order: stroke; }
+.pole { fill: #fff4dc; stroke: #7a2a12; stroke-width: 1.5; }
+.pennant { fill: #f0142f; stroke: #fff; stroke-width: 2.5; stroke-linejoin: round; }
 </style>
 <defs>
 <!-- Plasticine: dent the outline, then light the blurred shape as if it were a height map.
@@ -123,11 +125,17 @@ text { font-family: 'Chalkboard SE', 'Comic Sans MS', 'Comic Neue', 'DejaVu Sans
 <!-- The breeze blows east. -->
 <path id="breeze" class="line" stroke="#fff" stroke-width="3.5" d="M-30 0h44q11 0 11-7q-1-7-8-5M-20 8h46q9 0 9 6q-1 6-7 4"/>
 <g id="puff" class="clay" fill="#f7b267"><circle cx="-11" cy="2" r="7"/><circle cx="-2" cy="-4" r="9"/><circle cx="9" cy="1" r="8"/><circle cy="5" r="7"/></g>
-<g id="flag">
-  <ellipse class="clay" rx="8" ry="4.5" fill="#f6efe2"/>
-  <rect class="clay" x="-2.2" y="-70" width="4.4" height="70" rx="2" fill="#fff4dc"/>
-  <path class="clay" d="M1-71q9 4 16 4t17 9q-10 7-17 7t-16 7z" fill="#ee2f45"/>
-  <text x="9" y="-52" font-size="15" font-weight="bold" fill="#fff">!</text>
+
+<!-- The flag's foot stands on 0, 0, and a pennant hangs from the top of the pole. -->
+<rect id="flagged-square" x="-34" y="-29" width="68" height="58" rx="15" fill="#f0142f" fill-opacity=".3" stroke="#f0142f" stroke-width="6"/>
+<ellipse id="flag" class="clay" rx="5" ry="4" fill="#f0142f"/>
+<g id="pennant-east">
+  <path class="clay pennant" d="M1 2q12 3 22 2t27 2l-11 12l11 12q-17 4-27 3t-22 1z"/>
+  <path class="line" d="M20 10v11m0 6.5v0" stroke="#fff" stroke-width="5"/>
+</g>
+<g id="pennant-west">
+  <path class="clay pennant" d="M-1 2q-12 3-22 2t-27 2l11 12l-11 12q17 4 27 3t22 1z"/>
+  <path class="line" d="M-20 10v11m0 6.5v0" stroke="#fff" stroke-width="5"/>
 </g>
 
 <!-- These three go around a rover, and share its origin. -->

@@ -3,30 +3,19 @@ import markup
 import ./clay { Area, Mood, Moods, Point, scene_width }
 import ./commentary { Event }
 import ./crater { Direction, Square, squares }
+import ./flag { Flag }
 import ./rules { Day, Distance, Move, Position }
 import ./trail
 
 const horizon = 104
 
 // The crater, with nothing happening in it.
-pub fn still(day: Day, position: Position, moods: Moods = Moods {}) -> Html {
-  "{backdrop(position)}{clay.pieces(day.crater, position, moods)}"
+pub fn still(day: Day, position: Position, moods: Moods = Moods {}, flag: Flag? = none) -> Html {
+  "{backdrop(position)}{flagged(clay.pieces(day.crater, position, moods), flag)}"
 }
 
-// The solver's flag, on the square that the mover is about to go wrong from.
-pub fn flag(position: Position) -> Html {
-  at = flag_foot(position)
-  "<use href='#flag' x='{at.x}' y='{at.y}'/>"
-}
-
-// The room that the flag's pole and pennant take.
-pub fn flag_area(position: Position) -> Area {
-  at = flag_foot(position)
-  Area { top_left: at.moved(-3, -72), bottom_right: at.moved(34, 0) }
-}
-
-fn flag_foot(position: Position) -> Point {
-  clay.center(position.rover(position.mover()).square).moved(33, 22)
+fn flagged(picture: Html, flag: Flag?) -> Html {
+  if flag is some(planted) { "{planted.paint()}{picture}{planted.draw()}" } else { picture }
 }
 
 fn backdrop(position: Position) -> Html {
@@ -45,7 +34,13 @@ table reaction(event: Event) -> (Mood, Mood, Str) {
 
 // The crater just after a move, with the marks that the move left. Its noise stays out of
 // `reserved`, where the caller has something to add.
-pub fn turn(day: Day, before: Position, move: Move, reserved: Area? = none) -> Html {
+pub fn turn(
+  day: Day,
+  before: Position,
+  move: Move,
+  reserved: Area? = none,
+  flag: Flag? = none,
+) -> Html {
   after = before.after(day, move)
   (own, rival, sound) = reaction(commentary.event(day, before, move))
   pieces = clay.pieces(day.crater, after, Moods.of(before.mover(), own, rival))
@@ -54,7 +49,8 @@ pub fn turn(day: Day, before: Position, move: Move, reserved: Area? = none) -> H
     :drive(direction, distance) => drive_marks(before, direction, distance)
   }
 
-  "{backdrop(after)}{marks.under}{pieces}{marks.over}{noise(sound, marks.loudest, after, reserved)}"
+  action: Html = "{marks.under}{pieces}{marks.over}"
+  "{backdrop(after)}{flagged(action, flag)}{noise(sound, marks.loudest, after, reserved)}"
 }
 
 // What's drawn under the pieces and over them, and the square that the noise comes from.

@@ -20,11 +20,21 @@ test "every noise finds room beside the flag, wherever the rovers are" {
   (pip, mo) = (each(squares), each(squares))
   if pip == mo { return }
 
+  // It's planted under the mover, or where the mover has driven from.
   position = Position.at_dawn(pip, mo)
-  for event in Event.all {
-    for square in squares {
-      written = noise(reaction(event).2, square, position, flag_area(position))
-      expect proofreader.clashes(svg.shapes("{written.text()}{flag(position).text()}")) == []
+  for from in squares.filter(square => square.x == pip.x or square.y == pip.y) {
+    planted = flag.plant(from, position)
+    events = if from == pip {
+      Event.all.map(event => event)
+    } else {
+      [Event.drove, Event.kicked_up]
+    }
+
+    for event in events {
+      for square in squares.filter(square => from == pip or square == pip) {
+        written = noise(reaction(event).2, square, position, planted.area())
+        expect proofreader.clashes(svg.shapes("{written.text()}{planted.draw().text()}")) == []
+      }
     }
   }
 }
