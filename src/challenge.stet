@@ -6,8 +6,8 @@ import ./computer { Skill }
 import ./duel { Duel }
 import ./notation
 import ./postmortem
-import ./rules { Day, Move, Player, Position }
-import ./solver { Solver }
+import ./rules { Day, Move, Player, Position, is_legal }
+import ./solver { Solver, forces_win, gives_nothing_away, is_level }
 
 pub type Request = play(Move) | hint | undo | yes | quit | typo
 
@@ -122,7 +122,23 @@ fn Challenge.prompt(self) -> Text {
 // The mover's best moves, and what they're worth.
 type Hint = win(List<Move>) | draw(List<Move>) | hopeless
 
+spec fn Hint.lists(self, move: Move) -> Bool {
+  match self {
+    :win(moves) | :draw(moves) => moves.has(move)
+    :hopeless => false
+  }
+}
+
 fn hint(day: Day, position: Position) -> Hint {
+  claim (result is :win(_)) == forces_win(day, position, position.mover())
+  claim (result == :hopeless) == forces_win(day, position, position.mover().rival())
+  claim every move: Move {
+    result.lists(move) == (result != :hopeless and gives_nothing_away(day, position, move))
+  }
+
+  // There's always a move to follow, unless it's too late.
+  claim if result is :win(moves) | :draw(moves) { moves.is_empty() == position.is_over() }
+
   var solver = Solver(day)
   match solver.verdict(position) {
     :won(winner) if winner == position.mover() => :win(solver.best_moves(position))
@@ -136,5 +152,31 @@ fn Hint.text(self) -> Text {
     :win(moves) => "Hint (win): {notation.write_all(moves)}"
     :draw(moves) => "Hint (draw): {notation.write_all(moves)}"
     :hopeless => "Hint: nothing saves you now."
+  }
+}
+
+// Whoever only makes hinted moves from a level start is never in a lost position, so never loses.
+// Their rival may play anything.
+pub proof fn following_the_hints_never_loses(duel: Duel, player: Player, turns: Size) {
+  require is_level(duel.day, duel.positions[0]) and turns <= duel.moves.size
+  require every i in 0..duel.moves.size {
+    if duel.positions[i].mover() == player {
+      hint(duel.day, duel.positions[i]) returns _
+        and hint(duel.day, duel.positions[i]).lists(duel.moves[i])
+    }
+  }
+
+  claim not forces_win(duel.day, duel.positions[turns], player.rival())
+  claim duel.positions[turns].ending() != :won(player.rival())
+  decreases turns
+
+  if turns == 0 { return }
+  following_the_hints_never_loses(duel, player, turns - 1)
+  (before, move) = (duel.positions[turns - 1], duel.moves[turns - 1])
+  if before.mover() == player {
+    prove hint(duel.day, before).lists(move)
+    prove gives_nothing_away(duel.day, before, move)
+  } else {
+    computer.no_move_helps_its_mover(duel.day, before, move)
   }
 }

@@ -97,7 +97,7 @@ fn promise(day: Day, position: Position, turns: TurnCount) -> Int {
 }
 
 // The verdict already counts on the mover's best move, so no move leaves their rival worse off.
-proof fn no_move_helps_its_mover(day: Day, position: Position, move: Move) {
+pub proof fn no_move_helps_its_mover(day: Day, position: Position, move: Move) {
   require is_legal(day, position, move)
   claim position.after_if_legal(day, move) is some(next)
     and is_no_worse(day, position, next, position.mover().rival())
