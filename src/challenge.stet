@@ -38,8 +38,33 @@ pub type Challenge {
   pub readonly stage: Stage,
 }
 
+// Whether the player is only asked for their own move, or to retry one after they've lost.
+pub spec fn Challenge.asks_the_player(self) -> Bool {
+  match @stage {
+    :players_turn => not @duel.now().is_over() and @duel.now().mover() == @player
+    :offering_retry(at) => at < @duel.moves.size
+      and @duel.positions[at].mover() == @player
+      and @duel.now().ending() == :won(@player.rival())
+    :finished => true
+  }
+}
+
+// Whether all that follows the first `count` moves is the rival's reply, if one was due. That
+// depends on nothing but the day, the position and the Rival.
+pub spec fn Challenge.has_replied_to(self, count: Int) -> Bool {
+  if not (0 <= count <= @duel.moves.size) { return false }
+  reached = @duel.positions[count]
+  if reached.is_over() or reached.mover() == @player { return @duel.moves.size == count }
+  @duel.moves.size == count + 1
+    and @duel.moves[count] == computer.next_move(@duel.day, reached, @rival.skill, @rival.rng)
+}
+
 // Also returns all that's printed before the first wait.
 pub fn begin(take opening: Duel, player: Player, take rival: Rival) -> (Challenge, Text) {
+  claim result.0.player == player and identical(result.0.rival, old rival)
+  claim result.0.duel.continues(old opening) and result.0.has_replied_to((old opening).moves.size)
+  claim result.0.asks_the_player()
+
   var game = Challenge { player, rival, duel: opening, stage: :finished }
   reply = game.carry_on(0)
   (game, "You are {player.title}. Type a move, hint, undo or quit.\n{reply}")
@@ -47,6 +72,24 @@ pub fn begin(take opening: Duel, player: Player, take rival: Rival) -> (Challeng
 
 pub fn Challenge.answer(edit self, request: Request) -> Text {
   require @stage != :finished
+  proved require @asks_the_player()
+  claim @asks_the_player()
+
+  // Nothing that's typed changes who plays whom, or how the rival chooses.
+  claim @player == old @player and identical(@rival, old @rival)
+
+  // A legal move is played and answered, an undo or a retry only takes moves back, and anything
+  // else leaves the match alone.
+  spec before = old @duel
+  spec count = before.moves.size
+  claim match (old @stage, request) {
+    (:players_turn, :play(move)) if is_legal(before.day, before.now(), move) =>
+      @duel.continues(before) and @has_replied_to(count + 1) and @duel.moves[count] == move
+    (:players_turn, :undo) if count >= 2 =>
+      before.continues(@duel) and @duel.moves.size == count - 2
+    (:offering_retry(at), :yes) => before.continues(@duel) and @duel.moves.size == at
+    else => @duel == before
+  }
 
   if @stage is :offering_retry(flagged) {
     if request == :yes { return @go_back(flagged) }

@@ -107,6 +107,8 @@ fn Options.save(self, duel: Duel, file: cli.File) {
 
 // Plays a match against whoever is typing.
 fn Options.host(self, opening: Duel, contest: Contest) {
+  claim if contest.out is none { io.save_or_print never called }
+
   rival = challenge.Rival { skill: contest.rival, rng: generator(@seed, :players) }
   var (game, reply) = challenge.begin(opening, contest.player, rival)
   loop {
@@ -130,6 +132,10 @@ fn run(options: Options) uses files, Stdin, Stdout {
   claim never uses files except [io.save_or_print]
   claim never uses Stdout except [io.save_or_print, io.write_stdout]
 
+  // Only a challenge reads any input.
+  claim never uses Stdin except [io.read_stdin_line]
+  claim if options.command is not :challenge(_, _) { io.read_stdin_line never called }
+
   // Nothing is saved or printed until the supplied moves have all been accepted.
   claim before io.save_or_print(_, _) { Options.replay returned _ }
   claim before io.write_stdout(_) { Options.replay returned _ }
@@ -152,6 +158,7 @@ fn run(options: Options) uses files, Stdin, Stdout {
 fn main() -> u8 uses Console, Env, Exit.quit, Log, Stdin, Stdout, files {
   claim never uses Env except [cli.read]
   claim never uses files except [run]
+  claim never uses Stdin except [run]
 
   options = cli.read<Options>("eat-my-dust") catch e { return cli.report(e) }
   run(options) catch e {
