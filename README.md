@@ -2,7 +2,7 @@
 
 Pip and Mo share a tiny crater, each too dusty to call home. This command plays out their duel and
 draws it as an SVG comic of plasticine scenes. Its solver plants a flag where the loser threw the
-match away, and draws the escape that they missed.
+match away, and draws the escape that they missed. You can watch the computer play, or play against it.
 
 ## Running it
 
@@ -14,12 +14,28 @@ match away, and draws the escape that they missed.
     tmp/main play --seed 1 e1 park s2 -o comic.svg   # your own moves, starting with Pip's
     tmp/main watch --seed 1 e1 w1 -o comic.svg    # your opening, and the computer finishes
     tmp/main solve --seed 1 e1                    # the board, and what each next move is worth
+    tmp/main challenge -o comic.svg               # play against the computer
+    tmp/main challenge --as mo --rival perfect e1 # as Mo, after an opening
 
 A move is `park` (or `p`), or a direction and a distance, such as `n1` or `e2`. The seed deals the
 crater, the starting squares and the forecast. The craters are bowl, twins, kidney, boot and
 doughnut. A computer rover is dozy, canny (the default) or perfect.
 
-It exits with 1 for a bad move, 2 for a bad option and 3 if it can't write its output.
+It exits with 1 for a bad supplied move, 2 for a bad option and 3 if it can't write its output or read
+its input.
+
+## Playing against the computer
+
+`challenge` shows the board and your legal moves on each of your turns, and reads a line:
+
+- A move is played, and your rival replies as `watch` would. A bad one is refused, and costs no turn.
+- `hint` lists all of your best moves, and says whether they win or draw.
+- `undo` takes back your last move, and everything after it.
+- `quit`, or the end of input, stops. To resume, pass the words of the "Moves:" line, with the same
+  options.
+
+If you lose, it offers a retry from the flagged turn, and `y` accepts. With `-o`, the file has the
+comic so far whenever it's waiting for you, so reload it in a browser to follow along.
 
 ## The rules
 
@@ -68,11 +84,24 @@ The driver and the solver:
 - The escape is legal and doesn't lose, and it's said to win exactly when it forces a win. The line
   of play that follows it has the ending that was promised.
 
+A challenge:
+
+- You're only asked for a move on your own turn, and only offered a retry of your own move, after
+  you've lost.
+- A legal move is played, and followed by just the rival's reply. An undo takes back your last move
+  and that reply, and a retry goes back to the turn that was offered. Nothing else changes the match.
+- The rival's reply depends only on the day, the position, and the skill and random generator that it
+  began with. Nothing that you type changes those two.
+- A hint says that you can force a win, or that nothing saves you, exactly when that's so. Unless
+  nothing saves you, it lists exactly the moves that give nothing away, and there's always one.
+- If all of your moves since dawn were hinted ones, you never lose, whatever your rival plays.
+- Without `-o` it saves nothing, and no other command reads standard input.
+
 The compiler also checks that a command can't read the clock, a file or fresh random numbers.
 
 The proofs stop at the record of the match, and say nothing about how it's told or drawn. They assume
-that the stack and memory don't run out. Those about dealing, the driver and the line after an
-escape are for calls that return.
+that the stack and memory don't run out. Those about dealing, the driver, a challenge and the
+line after an escape are for calls that return.
 
 ## What's only tested
 
@@ -80,9 +109,15 @@ escape are for calls that return.
   matches: the square of every rock, rover, lump and flag, the way that each arrow, breeze, track and
   trail goes, the clean panels and faces, the captions, scores and speech, the ending, and the
   "If only..." row.
-- That no words are printed over by other words or by the flag, in 500 matches. That goes by an
-  estimate of each letter's width in DejaVu Sans, and your browser may use another font.
-- The words in the story, and what `solve` prints.
+- That no trail crosses a rock, for every gust and every pair of squares in the five craters. That the
+  flag stands in its red square and covers no face, wherever it and the rovers are. The size and
+  contrast of the squares' labels.
+- That no words, the labels included, are printed over by other words or by the flag, in 500 matches.
+  That goes by an estimate of each letter's width in DejaVu Sans, and your browser may use another font.
+- The words in the story, and what `solve` and `challenge` print.
+- In a challenge: reading what you type, that the rival's move is the one that `watch` would make,
+  that a defeat offers a retry from the flagged turn, and that the saved comic is `play`'s. Random
+  sessions are compared with a plain model that keeps only the moves that stand.
 - Reading the options, a move and a crater's map, and saving the comic.
 - That dealing finds a day, that the line after an escape is played out, and that a seed repeats.
 - That the escape is the best one: that it wins whenever the loser had a forced win.
@@ -92,7 +127,8 @@ Random matches are also compared with a separate, plain model of the rules. That
 such as six panels and 14 turns, which the claims take from the code.
 
 Nothing checks how the props in props.svg look, such as that the breeze is modeled blowing east, or
-how much of a rover is hidden by the flag, a noise or the rover in front.
+how much of a rover is hidden by the flag's pole, a noise or the rover in front. A rover or a rock
+hides its own square's label, and a rover's head hides part of the one behind it.
 
 ## The code
 
@@ -101,7 +137,8 @@ how much of a rover is hidden by the flag, a noise or the rover in front.
 | crater, rules | The reusable rules, with no input, output or randomness |
 | duel, notation, deal, computer | The match driver, and what feeds it |
 | solver, postmortem | Forced wins, the flag and the escape |
+| challenge | A match against the computer, from a typed line to its reply |
 | commentary, sulks | The words |
-| comic, scene, finale, lettering, clay, props.svg | The pictures |
+| comic, scene, trail, flag, finale, lettering, clay, props.svg | The pictures |
 | main | The command line |
 | scenes, svg, reader and proofreader (.tests) | The sample matches, and reading a comic back |
