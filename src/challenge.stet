@@ -217,7 +217,6 @@ pub proof fn following_the_hints_never_loses(duel: Duel, player: Player, turns: 
   following_the_hints_never_loses(duel, player, turns - 1)
   (before, move) = (duel.positions[turns - 1], duel.moves[turns - 1])
   if before.mover() == player {
-    prove hint(duel.day, before).lists(move)
     prove gives_nothing_away(duel.day, before, move)
   } else {
     computer.no_move_helps_its_mover(duel.day, before, move)

@@ -27,6 +27,8 @@ pub fn finish(edit duel: Duel, pip: Skill, mo: Skill, edit rng: random.Rng) {
   while not duel.now().is_over() {
     invariant solver.day == duel.day and duel.continues(old duel)
     invariant if pip == :perfect { is_no_worse(duel.day, (old duel).now(), duel.now(), :pip) }
+
+    // The same goes for Mo.
     invariant if mo == :perfect { is_no_worse(duel.day, (old duel).now(), duel.now(), :mo) }
     decreases sunset - duel.now().turns_played
 

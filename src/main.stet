@@ -83,6 +83,8 @@ fn Options.replay(self, words: [Text]) -> Duel {
   for at, word in words {
     // The record has the words so far, and nothing else.
     invariant duel.moves.size == at
+
+    // Each is there as it was read.
     invariant every i in 0..at { notation.read(words[i]) == duel.moves[i] }
 
     move = notation.read(word) else fail BadMove { turn: at + 1, word, reason: notation.reminder }
