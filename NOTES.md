@@ -1,30 +1,38 @@
 # Notes
 
 ## Open questions
-- The ticket for `challenge` doesn't say whether an empty line answers "Retry?". Here it's skipped, as
-  it is on a turn, so only a word or the end of input declines.
-- Nor does it say what happens if the input can't be read. Here that exits with 3, as a failed save
-  does.
+- Should rule 10 give way to `--dust`? A handicap can leave the rival with a forced win before the
+  player's first move, as in `challenge --dust 4,1`, and then no hint can save them. The ticket asks
+  for a rival's head start, but doesn't lift rule 10, and the day mustn't change. So here the rule
+  stands, and just those challenges are refused, as a bad `--dust`. They could be played instead, with
+  "nothing saves you" as the first hint, and maybe no flag or retry.
 
 ## What must always hold
-1. The total dust never changes.
+1. The total dust never changes during a match. Lumps that `--dust` leaves off are nowhere in the crater.
 2. A rover never drives farther than its clean panels allow, or through a rock, the rim or its rival.
 3. The first rover to get spotless wins, and nobody moves after that.
 4. Every match is over by sunset, which calls a draw.
 5. When the solver claims a forced win, it holds against every reply, under the same rules that the
    driver plays by.
 6. The flag marks a move that really lost the match, and the escape beside it really saves it.
-7. The same seed and moves always give the same comic, and it shows what really happened.
-8. In a challenge, the rival's move depends only on the seed, the crater, its skill and the moves that
-   stand. Hints, typos, undoing, retrying and resuming never change it.
+7. The same seed, options and moves always give the same comic, and it shows what really happened.
+8. In a challenge, the rival's move depends only on the seed, the crater, the starting dust, its skill
+   and the moves that stand. Hints, typos, undoing, retrying and resuming never change it.
 9. A challenge's saved comic is exactly what `play` draws for the moves that stand.
 10. A player who follows the hints from dawn never loses.
 11. A lump's trail never crosses a rock, and the flag covers no face.
 12. Only `challenge` reads standard input.
+13. `--dust` never changes the crater, the starting squares or the forecast.
+14. `--dust 4,4` is the same as no `--dust`, in every story, rating and comic.
 
 ## Other rules
-- Every dealt day is a draw with best play, so every defeat has a flag. Pip also has a losing move on
-  its first turn, and so has Mo whenever Pip's first move kept the draw.
+- With four lumps each, every dealt day is a draw with best play, so every defeat has a flag. Pip also
+  has a losing move on its first turn, and so has Mo whenever Pip's first move kept the draw.
+- With any other `--dust`, even an equal one, a rover may have a forced win at dawn. If it never lets
+  that slip, the defeat has no flag and no escape.
+- Whether a challenge is refused goes by the player's first turn. For Mo that's after Pip's first move,
+  supplied or chosen, so a challenge is played if that move throws Pip's forced win away.
+- A bad supplied move is reported ahead of a `--dust` that leaves the player no chance.
 - A draw or an unfinished match has no flag, even if someone missed a win.
 - The fatal turn is the last one on which the loser could still have avoided losing.
 - The flag stands on the square where the loser began the fatal turn, and that square is marked in red.
@@ -41,3 +49,4 @@
 - A challenge saves the comic before it prints each reply, so a reply whose save fails isn't printed.
 - Once an undo or a retry has taken back a rival's supplied move, the computer chooses that move.
 - A typed line that isn't UTF-8 is refused like any other typo.
+- An empty line at "Retry?" is skipped, as it is on a turn.
