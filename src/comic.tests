@@ -1,8 +1,8 @@
 import ./crater { Crater, Direction, Site, squares }
 import ./proofreader
 import ./reader { Page, View }
-import ./rules { Flight, Move, total_dust }
-import ./scenes { random_duel, sample_count }
+import ./rules { Flight, Move }
+import ./scenes { handicaps, random_duel, sample_count }
 import ./sulks { Cue }
 import ./svg { Spot }
 
@@ -13,9 +13,10 @@ fn panels_of(svg: Str) -> List<Str> {
 }
 
 test "every panel shows both rovers and all of the dust" (site: Site, seed: u64) {
-  for panel in panels_of(draw(random_duel(site, seed), site, seed)) {
+  dust = each(handicaps)
+  for panel in panels_of(draw(random_duel(site, seed, dust), site, seed)) {
     expect panel.count("#head-pip") == 1 and panel.count("#head-mo") == 1
-    expect panel.count("#lump") + panel.count("#face-splatted") == total_dust
+    expect panel.count("#lump") + panel.count("#face-splatted") == dust.pip + dust.mo
   }
 }
 

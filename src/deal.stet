@@ -2,7 +2,8 @@
 import random
 import ./crater { Direction, Site }
 import ./duel { Duel }
-import ./rules { Day, Gust, Move, Player, Position, starting_dust, sunset }
+import ./handicap { full_load }
+import ./rules { Day, Gust, Move, Player, Position, sunset }
 import ./solver { Solver, gives_nothing_away, is_level, wins_after }
 
 // Returns a match that hasn't begun. Most random days favor one rover, so it keeps dealing until it
@@ -16,7 +17,7 @@ pub fn fair_start(site: Site, edit rng: random.Rng) -> Duel {
   claim result.now().turns_played == 0 and result.now().mover() == :pip
   claim every player: Player {
     rover = result.now().rover(player)
-    rover.dust == starting_dust and result.day.crater.at(rover.square) == :floor
+    rover.dust == full_load and result.day.crater.at(rover.square) == :floor
   }
 
   claim both_can_lose(result.day, result.now())

@@ -13,6 +13,8 @@ pub type Duel {
     is_legal(@day, @positions[i], @moves[i])
       and @positions[i].after_if_legal(@day, @moves[i]) == @positions[i + 1]
   }
+  // The total dust never changes.
+  claim every position in @positions { position.total_dust() == @positions[0].total_dust() }
   // No match goes on past sunset.
   claim @moves.size <= @positions[@moves.size].turns_played <= sunset
 

@@ -1,6 +1,6 @@
 import random
 import ./crater { Direction, Site, squares }
-import ./scenes { dawn, open_ground, random_start, steady_day }
+import ./scenes { dawn, handicaps, open_ground, random_start, steady_day }
 
 test "a refused move leaves the record as it was" {
   var duel = Duel(steady_day(open_ground, :east, 1), dawn("a1", "a2"))
@@ -69,14 +69,15 @@ fn Model.drive(edit self, way: Str, distance: Int) -> Bool {
 }
 
 test "matches agree with a plain model of the rules" (site: Site, seed: u64) {
+  dust = each(handicaps)
   var rng = random.new(seed)
-  var duel = random_start(site, edit rng)
+  var duel = random_start(site, edit rng, dust)
   forecast = duel.day.forecast
   starts = [duel.now().pip.square, duel.now().mo.square]
   var model = Model {
     map: site.map.words().map(line => Text(line)),
     spots: starts.map(at => (Int(at.x), Int(at.y))),
-    lumps: List.filled_by(8, i => Lump.on_rover(i % 2)),
+    lumps: List.filled(dust.pip, Lump.on_rover(0)) + List.filled(dust.mo, Lump.on_rover(1)),
     turn: 0,
   }
 

@@ -1,15 +1,15 @@
 // The rules of the duel. Only this module can make a Position, so the driver, the computer players
 // and the solver all move by `Position.after`.
 import ./crater { Crater, Direction, Square, ahead, aside, is_on_the_way, square_count }
+import ./handicap { Handicap, full_load }
 
 pub const panel_count = 6
-pub const starting_dust = 4
-pub const total_dust = 2 * starting_dust
+const max_dust = 2 * full_load
 
 // The sun sets after this many turns, so each rover gets half of them.
 pub const sunset = 14
 
-pub type Dust = Int where 0 <= it <= total_dust
+pub type Dust = Int where 0 <= it <= max_dust
 pub type TurnCount = Int where 0 <= it <= sunset
 pub type Distance = Int where 1 <= it <= panel_count
 pub type Strength = Int where 1 <= it <= 3
@@ -48,20 +48,25 @@ pub type Position {
   pub readonly mo: Rover,
   pub readonly fallen: [Dust; square_count],
 }
-  // The total dust never changes.
-  claim @pip.dust + @mo.dust + @fallen.sum() == total_dust
+  // All of the dust would fit on one rover, or on one square.
+  claim @pip.dust + @mo.dust + @fallen.sum() <= max_dust
   // There can't be two winners.
   claim @pip.dust > 0 or @mo.dust > 0
   // The rovers never crash.
   claim @pip.square != @mo.square
 
-pub fn Position.at_dawn(pip: Square, mo: Square) -> Position {
+pub spec fn Position.total_dust(self) -> Int { @pip.dust + @mo.dust + @fallen.sum() }
+
+pub fn Position.at_dawn(pip: Square, mo: Square, dust: Handicap = Handicap {}) -> Position {
   require pip != mo
+
+  // Lumps that are left off are nowhere in the crater.
+  claim result.total_dust() == dust.pip + dust.mo
 
   Position {
     turns_played: 0,
-    pip: Rover { square: pip, dust: starting_dust },
-    mo: Rover { square: mo, dust: starting_dust },
+    pip: Rover { square: pip, dust: dust.pip },
+    mo: Rover { square: mo, dust: dust.mo },
     fallen: [0; square_count],
   }
 }
@@ -287,6 +292,9 @@ pub fn Position.after(self, day: Day, move: Move) -> Position {
   claim terminates
   claim result.turns_played == @turns_played + 1 and result.mover() != @mover()
   spec me = @mover()
+
+  // The total dust never changes.
+  claim result.total_dust() == @total_dust()
 
   // A turn takes at most one lump off the mover. It never cleans or moves the rival.
   claim result.rover(me).dust >= @rover(me).dust - 1

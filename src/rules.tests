@@ -56,6 +56,14 @@ test "a drive is refused with its reason" {
   expect start.legal_moves(day) == [:park, :drive(:east, 1), :drive(:south, 1), :drive(:east, 2)]
 }
 
+test "a rover with a head start can drive farther on its first turn, and win sooner" {
+  day = steady_day(open_ground, :east, 1)
+  start = dawn("a1", "a4", Handicap { pip: 3, mo: 1 })
+  expect start.allows(day, :drive(:east, 3)) and start.refusal(day, :drive(:east, 4)) == :too_far
+  expect start.after(day, :park).allows(day, :drive(:east, 4))
+  expect start.after_all(day, [:park, :park]).ending() == :won(:mo)
+}
+
 test "a rover with every panel covered can only park" {
   day = steady_day(open_ground, :east, 3)
   buried = dawn("c2", "e2").after_all(day, [:park, :park, :park])
