@@ -2,7 +2,7 @@
 import random
 import ./crater { Direction, Site }
 import ./duel { Duel }
-import ./handicap { full_load }
+import ./handicap { Handicap, full_load }
 import ./rules { Day, Gust, Move, Player, Position, sunset }
 import ./solver { Solver, gives_nothing_away, is_level, wins_after }
 
@@ -30,6 +30,13 @@ pub fn fair_start(site: Site, edit rng: random.Rng) -> Duel {
     var solver = Solver(day)
     if solver.verdict(start) == :draw and is_tense(edit solver, start) { return Duel(day, start) }
   }
+}
+
+// Returns the same day and starting squares with a handicap. It's applied after the deal, since a
+// deal that took it into account would settle on another day. So this one may not be a draw.
+pub fn with_handicap(fair: Duel, dust: Handicap) -> Duel {
+  start = fair.positions[0]
+  Duel(fair.day, Position.at_dawn(start.pip.square, start.mo.square, dust))
 }
 
 // The mover has a losing move. So has their rival, after any move that keeps the match level.

@@ -10,6 +10,7 @@ import ./computer { Skill }
 import ./crater { Site }
 import ./deal
 import ./duel { Duel }
+import ./handicap { Handicap }
 import ./notation
 import ./rules { Player }
 
@@ -19,8 +20,9 @@ const showcase_seed: u64 = 45
 // A duel between two dusty rovers, drawn as a plasticine comic. A move is "park", or a direction
 // and a distance, such as n1 or e2. Pip moves first.
 data Options {
-  seed: u64 = showcase_seed,  // chooses the day, and the computer's moves
-  crater: Site?,              // where to play, if not where the seed says
+  seed: u64 = showcase_seed,     // chooses the day, and the computer's moves
+  crater: Site?,                 // where to play, if not where the seed says
+  dust: Handicap = Handicap {},  // how many lumps Pip and Mo start with, each from 1 to 4
   command: Command,
 }
 
@@ -48,7 +50,7 @@ data Contest {
 }
 
 Options is cli.Cli {
-  seed as "-s --seed", crater as "--crater", command as "COMMAND"
+  seed as "-s --seed", crater as "--crater", dust as "--dust P,M", command as "COMMAND"
 }
 
 Play is cli.Cli { out as "-o --out" }
@@ -65,6 +67,11 @@ fn Options.site(self) -> Site {
   @crater else Site.all[rng.below(Site.all.size)]
 }
 
+fn Options.dawn(self) -> Duel {
+  var rng = generator(@seed, :day)
+  deal.with_handicap(deal.fair_start(@site(), edit rng), @dust)
+}
+
 type BadMove { turn: Int, word: Text, reason: Text }
 
 // Deals the day, and plays the supplied moves on it.
@@ -78,8 +85,7 @@ fn Options.replay(self, words: [Text]) -> Duel {
   // It only refuses a word that isn't a move, or a move that the rules refuse.
   claim if fails { notation.read returned none or Duel.play failed }
 
-  var rng = generator(@seed, :day)
-  var duel = deal.fair_start(@site(), edit rng)
+  var duel = @dawn()
   for at, word in words {
     // The record has the words so far, and nothing else.
     invariant duel.moves.size == at
