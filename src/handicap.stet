@@ -24,7 +24,7 @@ test "a handicap reads back as it was written" (dust: Handicap) {
 }
 
 test "only a handicap's own spelling is read" (text: Text) {
-  if Handicap.read(text) is some(dust) { expect "{dust}" == text }
+  expect (Handicap.read(text)?.text() else text) == text
 }
 
 expect Handicap.read(each("", "3, 4", " 3,4", "3,4 ", "3 4")) is none
