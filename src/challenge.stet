@@ -59,14 +59,32 @@ pub spec fn Challenge.has_replied_to(self, count: Int) -> Bool {
     and @duel.moves[count] == computer.next_move(@duel.day, reached, @rival.skill, @rival.rng)
 }
 
-// Also returns all that's printed before the first wait.
+// The index of the position in which the player first moves, or would have. If the rival has yet to
+// open the match, it's that of the start.
+fn first_turn(duel: Duel, player: Player) -> Size {
+  if duel.positions[0].mover() == player or duel.moves.is_empty() { 0 } else { 1 }
+}
+
+// A handicap has lost the player the match before they could move, so there's no hint to follow.
+pub type NoChance { pub readonly player: Player }
+
+// Also returns all that's printed before the first wait. Whoever follows the hints must never lose,
+// so this fails with NoChance if that can't be promised.
 pub fn begin(take opening: Duel, player: Player, take rival: Rival) -> (Challenge, Text) {
-  claim result.0.player == player and identical(result.0.rival, old rival)
-  claim result.0.duel.continues(old opening) and result.0.has_replied_to((old opening).moves.size)
-  claim result.0.asks_the_player()
+  claim if succeeds {
+    game = result.0
+    game.player == player
+      and identical(game.rival, old rival)
+      and game.duel.continues(old opening)
+      and game.has_replied_to((old opening).moves.size)
+      and game.asks_the_player()
+  }
 
   var game = Challenge { player, rival, duel: opening, stage: :finished }
   reply = game.carry_on(0)
+  first = game.duel.positions[first_turn(game.duel, player)]
+  var solver = Solver(game.duel.day)
+  if solver.can_force_win(first, player.rival()) { fail NoChance { player } }
   (game, "You are {player.title}. Type a move, hint, undo or quit.\n{reply}")
 }
 

@@ -1,6 +1,6 @@
 import ./crater { Site }
 import ./deal
-import ./scenes { sample_count }
+import ./scenes { handicaps, sample_count }
 
 // The moves that `solve` rates with these words, in its order.
 fn rated(duel: Duel, worth: Str) -> Text {
@@ -27,14 +27,37 @@ test "a hint lists all of the moves that solve rates best" {
 test "whoever types what the hints say from dawn never loses" {
   (site, player, skill) = (each(Site.all), each(Player.all), each(Skill.all))
   var rng = random.new(each(0, 1))
-  var (game, _) = begin(deal.fair_start(site, edit rng), player, Rival { skill, rng })
+  (game, _) = begin(deal.fair_start(site, edit rng), player, Rival { skill, rng })
+  expect_hints_to_save(game, edit rng)
+}
+
+test "with a handicap, a challenge is refused just when the first hint would be hopeless" {
+  set_time_limit(120s)
+  (number, player) = (each(0..3), each(Player.all))
+  var rng = random.new(u64(number))
+  fair = deal.fair_start(Site.all[number], edit rng)
+  for dust in handicaps {
+    dawn = deal.with_handicap(fair, dust)
+    for skill in Skill.all {
+      var model = Model { dawn, player, rival: Rival { skill, rng }, moves: [] }
+      model.let_rival_move()
+      if hint(dawn.day, model.duel().now()) == :hopeless {
+        expect begin(dawn, player, model.rival) fails NoChance { .. }
+      } else {
+        expect_hints_to_save(begin(dawn, player, model.rival).0, edit rng)
+      }
+    }
+  }
+}
+
+fn expect_hints_to_save(take game: Challenge, edit rng: random.Rng) {
   while game.stage == :players_turn {
     printed = game.answer(request("hint"))
     (_, some(moves)) = printed.lines()[0].cut_text("): ") else panic("the hint has no moves")
     _ = game.answer(request(rng.choice(moves.words().list())))
   }
 
-  expect game.duel.now().is_over() and game.duel.now().ending() != :won(player.rival())
+  expect game.duel.now().is_over() and game.duel.now().ending() != :won(game.player.rival())
 }
 
 // The moves that stand, from the ticket's words. It keeps nothing else, and plays them all again

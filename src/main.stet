@@ -175,6 +175,10 @@ fn main() -> u8 uses Console, Env, Exit.quit, Log, Stdin, Stdout, files {
         1,
         "eat-my-dust: turn {bad.turn}: can't play {bad.word}: {system.unquoted_line(bad.reason)}",
       )
+      challenge.NoChance(lost) => io.report(
+        2,
+        "eat-my-dust: --dust gives {lost.player.rival().title} a forced win before you can move, so no hint could save you. Try another --dust or --seed",
+      )
       io.Error(reason) => io.report(3, "eat-my-dust: {reason}")
     }
   }

@@ -772,3 +772,38 @@ test "the help describes --dust" with scenarios {
     expect line.ends_with("each from 1 to 4 (4,4 by default)")
   })
 }
+
+test "a challenge that's lost before the player can move is refused, and nothing is saved"
+    with scenarios {
+  (arguments, winner) = each(
+    ("--dust 4,1", "Mo"),
+    ("--dust 4,1 --rival dozy e1", "Mo"),
+    ("--dust 1,4 --as mo", "Pip"),
+    ("--seed 1 --dust 3,4 --as mo --rival perfect", "Pip"),
+    ("--seed 1 --dust 3,4 --as mo w1", "Pip"),
+  )
+  with_tool(() => {
+    expect run_command("challenge {arguments} -o comic.svg", input: "hint\n") == CommandResult {
+      exit_code: 2,
+      stderr: "eat-my-dust: --dust gives {winner} a forced win before you can move, so no hint could save you. Try another --dust or --seed\n",
+    }
+
+    expect read_file("comic.svg") is none
+  })
+}
+
+test "a rival's head start is played if it leaves the player a chance" with scenarios {
+  with_tool(() => {
+    expect transcript("--seed 14 --dust 4,3 --rival perfect", "hint\n").contains("Hint (draw): ")
+
+    // Pip had a forced win at dawn, and its first move threw that away.
+    expect transcript("--seed 1 --dust 3,4 --as mo park", "hint\n").contains("Hint (win): ")
+  })
+}
+
+test "a handicapped challenge's comic is play's, with the same --dust" with scenarios {
+  with_tool(() => {
+    printed = transcript("--dust 3,4 -o comic.svg", "park\n".repeat(7))
+    expect read_file("comic.svg") == printed_by("play --dust 3,4 {moves_in(printed).join(" ")}")
+  })
+}
