@@ -65,6 +65,11 @@ fn first_turn(duel: Duel, player: Player) -> Size {
   if duel.positions[0].mover() == player or duel.moves.is_empty() { 0 } else { 1 }
 }
 
+// Whether the rival had no forced win on the player's first turn.
+pub spec fn had_a_chance(duel: Duel, player: Player) -> Bool {
+  not forces_win(duel.day, duel.positions[first_turn(duel, player)], player.rival())
+}
+
 // A handicap has lost the player the match before they could move, so there's no hint to follow.
 pub type NoChance { pub readonly player: Player }
 
@@ -78,10 +83,19 @@ pub fn begin(take opening: Duel, player: Player, take rival: Rival) -> (Challeng
       and game.duel.continues(old opening)
       and game.has_replied_to((old opening).moves.size)
       and game.asks_the_player()
+      and had_a_chance(game.duel, player)
   }
+
+  // It's never refused if the opening leaves the player a chance, and so never on a level day.
+  claim if had_a_chance(old opening, player) { succeeds }
+  claim if is_level((old opening).day, (old opening).positions[0]) { succeeds }
 
   var game = Challenge { player, rival, duel: opening, stage: :finished }
   reply = game.carry_on(0)
+  proof if game.duel.moves.size > 0 {
+    computer.no_move_helps_its_mover(game.duel.day, game.duel.positions[0], game.duel.moves[0])
+  }
+
   first = game.duel.positions[first_turn(game.duel, player)]
   var solver = Solver(game.duel.day)
   if solver.can_force_win(first, player.rival()) { fail NoChance { player } }
@@ -92,6 +106,10 @@ pub fn Challenge.answer(edit self, request: Request) -> Text {
   require @stage != :finished
   proved require @asks_the_player()
   claim @asks_the_player()
+
+  // No undo or retry goes back to before the player's first turn.
+  claim first_turn(@duel, @player) == first_turn(old @duel, @player)
+  claim had_a_chance(@duel, @player) == had_a_chance(old @duel, @player)
 
   // Nothing that's typed changes who plays whom, or how the rival chooses.
   claim @player == old @player and identical(@rival, old @rival)
@@ -216,10 +234,10 @@ fn Hint.text(self) -> Text {
   }
 }
 
-// Whoever only makes hinted moves from a level start is never in a lost position, so never loses.
-// Their rival may play anything.
+// Whoever had a chance, as `begin` makes sure, and only makes hinted moves, is never in a lost
+// position from their first turn on, so never loses. Their rival may play anything.
 pub proof fn following_the_hints_never_loses(duel: Duel, player: Player, turns: Size) {
-  require is_level(duel.day, duel.positions[0]) and turns <= duel.moves.size
+  require had_a_chance(duel, player) and first_turn(duel, player) <= turns <= duel.moves.size
   require every i in 0..duel.moves.size {
     if duel.positions[i].mover() == player {
       hint(duel.day, duel.positions[i]) returns _
@@ -231,7 +249,7 @@ pub proof fn following_the_hints_never_loses(duel: Duel, player: Player, turns: 
   claim duel.positions[turns].ending() != :won(player.rival())
   decreases turns
 
-  if turns == 0 { return }
+  if turns == first_turn(duel, player) { return }
   following_the_hints_never_loses(duel, player, turns - 1)
   (before, move) = (duel.positions[turns - 1], duel.moves[turns - 1])
   if before.mover() == player {

@@ -1,6 +1,6 @@
 // Deals the crater, the forecast and the starting squares.
 import random
-import ./crater { Direction, Site }
+import ./crater { Direction, Site, Square }
 import ./duel { Duel }
 import ./handicap { Handicap, full_load }
 import ./rules { Day, Gust, Move, Player, Position, sunset }
@@ -35,6 +35,15 @@ pub fn fair_start(site: Site, edit rng: random.Rng) -> Duel {
 // Returns the same day and starting squares with a handicap. It's applied after the deal, since a
 // deal that took it into account would settle on another day. So this one may not be a draw.
 pub fn with_handicap(fair: Duel, dust: Handicap) -> Duel {
+  claim result.day == fair.day and result.moves.is_empty() and result.now().turns_played == 0
+  claim every player: Player {
+    result.now().rover(player).square == fair.positions[0].rover(player).square
+  }
+
+  // Each rover has its own lumps, and there are no others.
+  claim result.now().pip.dust == dust.pip and result.now().mo.dust == dust.mo
+  claim every square: Square { result.now().fallen_on(square) == 0 }
+
   start = fair.positions[0]
   Duel(fair.day, Position.at_dawn(start.pip.square, start.mo.square, dust))
 }

@@ -67,9 +67,29 @@ fn Options.site(self) -> Site {
   @crater else Site.all[rng.below(Site.all.size)]
 }
 
-fn Options.dawn(self) -> Duel {
+fn Options.fair_start(self) -> Duel {
   var rng = generator(@seed, :day)
-  deal.with_handicap(deal.fair_start(@site(), edit rng), @dust)
+  deal.fair_start(@site(), edit rng)
+}
+
+fn Options.dawn(self) -> Duel {
+  claim result.moves.is_empty()
+  claim result.now().pip.dust == @dust.pip and result.now().mo.dust == @dust.mo
+
+  // With four lumps each, it's the fair deal itself.
+  claim if @dust.pip == 4 and @dust.mo == 4 { result == @fair_start() }
+
+  deal.with_handicap(@fair_start(), @dust)
+}
+
+// Only the seed and --crater choose the crater, the forecast and the starting squares.
+pub proof fn dust_never_changes_the_day(a: Options, b: Options) {
+  require a.seed == b.seed and a.crater == b.crater
+  claim if a.dawn() returns one and b.dawn() returns other {
+    one.day == other.day
+      and one.now().pip.square == other.now().pip.square
+      and one.now().mo.square == other.now().mo.square
+  }
 }
 
 type BadMove { turn: Int, word: Text, reason: Text }
@@ -82,6 +102,9 @@ fn Options.replay(self, words: [Text]) -> Duel {
       and every i in 0..words.size { notation.read(words[i]) == result.moves[i] }
   }
 
+  // They're played from the day's dawn.
+  claim if succeeds { result.continues(@dawn()) }
+
   // It only refuses a word that isn't a move, or a move that the rules refuse.
   claim if fails { notation.read returned none or Duel.play failed }
 
@@ -89,6 +112,8 @@ fn Options.replay(self, words: [Text]) -> Duel {
   for at, word in words {
     // The record has the words so far, and nothing else.
     invariant duel.moves.size == at
+
+    invariant duel.continues(@dawn())
 
     // Each is there as it was read.
     invariant every i in 0..at { notation.read(words[i]) == duel.moves[i] }
@@ -116,6 +141,10 @@ fn Options.save(self, duel: Duel, file: cli.File) {
 // Plays a match against whoever is typing.
 fn Options.host(self, opening: Duel, contest: Contest) {
   claim if contest.out is none { io.save_or_print never called }
+
+  // A challenge that's refused saves and prints nothing.
+  claim before io.save_or_print(_, _) { challenge.begin returned _ }
+  claim before io.write_stdout(_) { challenge.begin returned _ }
 
   rival = challenge.Rival { skill: contest.rival, rng: generator(@seed, :players) }
   var (game, reply) = challenge.begin(opening, contest.player, rival)
