@@ -92,6 +92,8 @@ pub fn begin(take opening: Duel, player: Player, take rival: Rival) -> (Challeng
 
   var game = Challenge { player, rival, duel: opening, stage: :finished }
   reply = game.carry_on(0)
+
+  // The rival's opening move can't take away a chance that the player had at dawn.
   proof if game.duel.moves.size > 0 {
     computer.no_move_helps_its_mover(game.duel.day, game.duel.positions[0], game.duel.moves[0])
   }
@@ -252,6 +254,8 @@ pub proof fn following_the_hints_never_loses(duel: Duel, player: Player, turns: 
   if turns == first_turn(duel, player) { return }
   following_the_hints_never_loses(duel, player, turns - 1)
   (before, move) = (duel.positions[turns - 1], duel.moves[turns - 1])
+
+  // A hinted move gives nothing away, and no move of the rival's improves on its best.
   if before.mover() == player {
     prove gives_nothing_away(duel.day, before, move)
   } else {

@@ -25,6 +25,7 @@ pub fn finish(edit duel: Duel, pip: Skill, mo: Skill, edit rng: random.Rng) {
 
   var solver = Solver(duel.day)
   while not duel.now().is_over() {
+    // Moves are only added, and a perfect Pip has given nothing away so far.
     invariant solver.day == duel.day and duel.continues(old duel)
     invariant if pip == :perfect { is_no_worse(duel.day, (old duel).now(), duel.now(), :pip) }
 

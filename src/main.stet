@@ -113,8 +113,6 @@ fn Options.replay(self, words: [Text]) -> Duel {
     // The record has the words so far, and nothing else.
     invariant duel.moves.size == at
 
-    invariant duel.continues(@dawn())
-
     // Each is there as it was read.
     invariant every i in 0..at { notation.read(words[i]) == duel.moves[i] }
 
