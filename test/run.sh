@@ -19,6 +19,15 @@ done
 grep -q '^14\. ' story.txt
 grep -q "It's a draw" story.txt
 
+# Every handicap, with the most searching, replays from its moves and the same --dust.
+for pip in 1 2 3 4; do
+  for mo in 1 2 3 4; do
+    "$PROGRAM" watch --dust $pip,$mo --pip perfect --mo perfect -o watched.svg > story.txt
+    grep -qx "Dust: Pip $pip, Mo $mo" story.txt
+    "$PROGRAM" play --dust $pip,$mo $(sed -n 's/^Moves: //p' story.txt) | cmp - watched.svg
+  done
+done
+
 code=0
 "$PROGRAM" play e6 2> error.txt || code=$?
 test $code = 1
