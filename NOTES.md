@@ -4,8 +4,9 @@
 - Should rule 10 give way to `--dust`? A handicap can leave the rival with a forced win before the
   player's first move, as in `challenge --dust 4,1`, and then no hint can save them. The ticket asks
   for a rival's head start, but doesn't lift rule 10, and the day mustn't change. So here the rule
-  stands, and just those challenges are refused, as a bad `--dust`. They could be played instead, with
-  "nothing saves you" as the first hint, and maybe no flag or retry.
+  stands, and just those challenges are refused, as a bad `--dust`. That's a lot: as Pip, on seeds 0
+  to 59, it's 50 days at `4,3`, 58 at `4,2` and 19 at `2,2`. They could be played instead, with "nothing
+  saves you" as the first hint, and maybe no flag or retry. For that, drop NoChance from `challenge.begin`.
 
 ## What must always hold
 1. The total dust never changes during a match. Lumps that `--dust` leaves off are nowhere in the crater.
@@ -28,8 +29,6 @@
 ## Other rules
 - With four lumps each, every dealt day is a draw with best play, so every defeat has a flag. Pip also
   has a losing move on its first turn, and so has Mo whenever Pip's first move kept the draw.
-- With any other `--dust`, even an equal one, a rover may have a forced win at dawn. If it never lets
-  that slip, the defeat has no flag and no escape.
 - Whether a challenge is refused goes by the player's first turn. For Mo that's after Pip's first move,
   supplied or chosen, so a challenge is played if that move throws Pip's forced win away.
 - A bad supplied move is reported ahead of a `--dust` that leaves the player no chance.

@@ -16,6 +16,7 @@ match away, and draws the escape that they missed. You can watch the computer pl
     tmp/main solve --seed 1 e1                    # the board, and what each next move is worth
     tmp/main challenge -o comic.svg               # play against the computer
     tmp/main challenge --as mo --rival perfect e1 # as Mo, after an opening
+    tmp/main challenge --dust 3,4                 # with a head start of one lump
 
 A move is `park` (or `p`), or a direction and a distance, such as `n1` or `e2`. The seed deals the
 crater, the starting squares and the forecast. The craters are bowl, twins, kidney, boot and
@@ -23,6 +24,20 @@ doughnut. A computer rover is dozy, canny (the default) or perfect.
 
 It exits with 1 for a bad supplied move, 2 for a bad option and 3 if it can't write its output or read
 its input.
+
+## A head start
+
+`--dust P,M` works with every command. Pip starts with P lumps and Mo with M, each from 1 to 4, and the
+default is `4,4`. Try `3,4` to help Pip, or `2,2` for a shorter comic. The crater, the starting squares
+and the forecast stay the same, so you can try one day at several handicaps. To resume a match, give
+the same `--dust` again.
+
+A day is dealt to be a draw with four lumps each. With any other `--dust`, one rover often has a forced
+win at dawn, and `solve` says so. A loser who never had a chance gets no flag.
+
+Following the hints must never lose. So `challenge` refuses a `--dust` that leaves your rival a forced
+win on your first turn, and exits with 2. That's most days if your rival has the head start, and many
+if you both have the same few lumps. Another `--seed` may do, and the other commands refuse none.
 
 ## Playing against the computer
 
@@ -39,9 +54,9 @@ comic so far whenever it's waiting for you, so reload it in a browser to follow 
 
 ## The rules
 
-Each rover has six solar panels, and starts with four lumps of dust. Pip goes first. The forecast
-shows a gust for every turn, with the way it blows and how far it carries: `E3` is three squares to
-the east. On your turn, do one of these:
+Each rover has six solar panels, and starts with four lumps of dust, unless `--dust` gives it fewer. Pip
+goes first. The forecast shows a gust for every turn, with the way it blows and how far it carries:
+`E3` is three squares to the east. On your turn, do one of these:
 
 - **Drive** in a straight line, up to one square for each clean panel. Rocks, the rim and your rival
   block the way. All the fallen dust that you drive through or stop on is kicked onto you.
@@ -75,12 +90,15 @@ The driver and the solver:
   no comic or story is written.
 - The solver finds a forced win exactly when there's one that holds against every legal reply, under
   those same rules. It never finds one for both rovers.
-- A dealt day starts at dawn, with both rovers on the floor, four lumps on each and Pip to move.
-  Neither has a forced win. Pip has a losing move, and so has Mo after any move that keeps the draw.
+- A dealt day starts at dawn, with both rovers on the floor and Pip to move. With four lumps on each,
+  neither has a forced win. Pip has a losing move, and so has Mo after any move that keeps the draw.
+- `--dust` never changes the crater, the starting squares or the forecast. Each rover starts with the
+  lumps that it gives, and the ground with none. With `4,4`, the match starts just as it was dealt.
 - The computer always finishes a match, and keeps the moves that it was given. A perfect rover wins if
   it had a forced win when it took over, and only loses if its rival had one.
 - The blunder that the solver finds is the loser's last chance: the winner had a forced win after it,
-  and for the rest of the match. A match on a dealt day has one exactly when it has a loser.
+  and for the rest of the match. A match that starts with four lumps each has one exactly when it has
+  a loser.
 - The escape is legal and doesn't lose, and it's said to win exactly when it forces a win. The line
   of play that follows it has the ending that was promised.
 
@@ -94,7 +112,10 @@ A challenge:
   began with. Nothing that you type changes those two.
 - A hint says that you can force a win, or that nothing saves you, exactly when that's so. Unless
   nothing saves you, it lists exactly the moves that give nothing away, and there's always one.
-- If all of your moves since dawn were hinted ones, you never lose, whatever your rival plays.
+- It only begins if your rival has no forced win on your first turn. If all of your moves from there
+  were hinted ones, you never lose, whatever your rival plays.
+- It always begins if your rival has no forced win at dawn, as with four lumps each, or if a supplied
+  first move threw that win away. One that's refused saves nothing and prints no board.
 - Without `-o` it saves nothing, and no other command reads standard input.
 
 The compiler also checks that a command can't read the clock, a file or fresh random numbers.
@@ -105,19 +126,20 @@ line after an escape are for calls that return.
 
 ## What's only tested
 
-- The pictures. The comics of 100 sample matches are read back from their SVG, and compared with the
-  matches: the square of every rock, rover, lump and flag, the way that each arrow, breeze, track and
-  trail goes, the clean panels and faces, the captions, scores and speech, the ending, and the
-  "If only..." row.
+- The pictures. The comics of 130 sample matches, 30 with a handicap, are read back from their SVG,
+  and compared with the matches: the square of every rock, rover, lump and flag, the way that each
+  arrow, breeze, track and trail goes, the clean panels and faces, the captions, scores and speech,
+  the ending, and the "If only..." row.
 - That no trail crosses a rock, for every gust and every pair of squares in the five craters. That the
   flag stands in its red square and covers no face, wherever it and the rovers are. The size and
   contrast of the squares' labels.
-- That no words, the labels included, are printed over by other words or by the flag, in 500 matches.
+- That no words, the labels included, are printed over by other words or by the flag, in 650 matches.
   That goes by an estimate of each letter's width in DejaVu Sans, and your browser may use another font.
 - The words in the story, and what `solve` and `challenge` print.
 - In a challenge: reading what you type, that the rival's move is the one that `watch` would make,
   that a defeat offers a retry from the flagged turn, and that the saved comic is `play`'s. Random
   sessions are compared with a plain model that keeps only the moves that stand.
+- That a challenge also begins if the computer's own first move throws its forced win away.
 - Reading the options, a move and a crater's map, and saving the comic.
 - That dealing finds a day, that the line after an escape is played out, and that a seed repeats.
 - That the escape is the best one: that it wins whenever the loser had a forced win.
@@ -134,7 +156,7 @@ hides its own square's label, and a rover's head hides part of the one behind it
 
 | In src/ | What it has |
 |-|-|
-| crater, rules | The reusable rules, with no input, output or randomness |
+| crater, handicap, rules | The reusable rules, with no input, output or randomness |
 | duel, notation, deal, computer | The match driver, and what feeds it |
 | solver, postmortem | Forced wins, the flag and the escape |
 | challenge | A match against the computer, from a typed line to its reply |
