@@ -83,24 +83,26 @@ The rules, in any crater and under any forecast:
 - A rover has won exactly when it's spotless, and nobody moves after that. Otherwise the match goes
   on until sunset and no further, and a draw only comes then.
 
-The driver and the solver:
+The deal:
 
-- The driver records only legal moves, each with the position that the rules give. It plays all of
-  the supplied moves, as they were read and in order, and never refuses a legal one. If one is bad,
-  no comic or story is written.
-- The solver finds a forced win exactly when there's one that holds against every legal reply, under
-  those same rules. It never finds one for both rovers.
-- A dealt day starts at dawn, with both rovers on the floor and Pip to move. With four lumps on each,
-  neither has a forced win. Pip has a losing move, and so has Mo after any move that keeps the draw.
+- A day starts at dawn, with both rovers on the floor and Pip to move.
+- With four lumps each, neither rover has a forced win. Pip has a losing first move, and so has Mo
+  after any move that keeps the draw. Every deal is checked for this, and dealt again until it passes.
 - `--dust` never changes the crater, the starting squares or the forecast. Each rover starts with the
   lumps that it gives, and the ground with none. With `4,4`, the match starts just as it was dealt.
-- The computer always finishes a match, and keeps the moves that it was given. A perfect rover wins if
+
+The driver and the solver:
+
+- Your supplied moves are all played in order and by the rules, and a legal one is never refused. If
+  one is bad, no comic or story is written.
+- The solver finds a forced win exactly when there's one that holds against every legal reply, under
+  those same rules. It never finds one for both rovers.
+- In `watch`, the computer keeps your opening and always finishes the match. A perfect rover wins if
   it had a forced win when it took over, and only loses if its rival had one.
-- The blunder that the solver finds is the loser's last chance: the winner had a forced win after it,
-  and for the rest of the match. A match that starts with four lumps each has one exactly when it has
-  a loser.
-- The escape is legal and doesn't lose, and it's said to win exactly when it forces a win. The line
-  of play that follows it has the ending that was promised.
+- The flagged turn is the loser's last chance: from then on, the winner always had a forced win.
+  Every defeat has such a turn, unless `--dust` gave the winner a forced win that it kept from dawn.
+- The escape is legal and doesn't lose, and it's rated a win exactly when it forces one. The line of
+  play that follows it has the ending that was promised.
 
 A challenge:
 
@@ -108,21 +110,24 @@ A challenge:
   you've lost.
 - A legal move is played, and followed by just the rival's reply. An undo takes back your last move
   and that reply, and a retry goes back to the turn that was offered. Nothing else changes the match.
-- The rival's reply depends only on the day, the position, and the skill and random generator that it
-  began with. Nothing that you type changes those two.
-- A hint says that you can force a win, or that nothing saves you, exactly when that's so. Unless
-  nothing saves you, it lists exactly the moves that give nothing away, and there's always one.
-- It only begins if your rival has no forced win on your first turn. If all of your moves from there
-  were hinted ones, you never lose, whatever your rival plays.
-- It always begins if your rival has no forced win at dawn, as with four lumps each, or if a supplied
-  first move threw that win away. One that's refused saves nothing and prints no board.
-- Without `-o` it saves nothing, and no other command reads standard input.
+- Hints, typos, undos and retries never change how the rival answers a position.
+- The hint for a position says that you can force a win, or that nothing saves you, exactly when
+  that's so. Unless nothing saves you, it has all of your best moves and no others, and at least one.
+- If every move of yours is a hinted one, including any in the opening, you never lose. For that,
+  every challenge is checked as it starts, and refused if your rival has a forced win on your first turn.
+- That check never refuses four lumps each, or any other start where your rival has no forced win at
+  dawn. Nor does it refuse Mo if a supplied first move threw Pip's win away.
+- A refused challenge saves nothing and prints no board. Without `-o`, no challenge saves anything.
+- No other command reads standard input.
 
 The compiler also checks that a command can't read the clock, a file or fresh random numbers.
 
-The proofs stop at the record of the match, and say nothing about how it's told or drawn. They assume
-that the stack and memory don't run out. Those about dealing, the driver, a challenge and the
-line after an escape are for calls that return.
+The proofs have two gaps:
+
+- They cover what the program works out, and not how it reads your words or shows its answers. So
+  it's only tested that the hint, rating, story or comic that you see is the right one for your match.
+- They don't rule out a crash or a hang while it deals, plays your moves, runs a challenge or plays
+  out an escape. And they all assume that the stack and memory don't run out.
 
 ## What's only tested
 
@@ -136,11 +141,12 @@ line after an escape are for calls that return.
 - That no words, the labels included, are printed over by other words or by the flag, in 650 matches.
   That goes by an estimate of each letter's width in DejaVu Sans, and your browser may use another font.
 - The words in the story, and what `solve` and `challenge` print.
-- In a challenge: reading what you type, that the rival's move is the one that `watch` would make,
-  that a defeat offers a retry from the flagged turn, and that the saved comic is `play`'s. Random
-  sessions are compared with a plain model that keeps only the moves that stand.
+- That a challenge goes on until the match ends or you stop, that a defeat offers a retry from the
+  flagged turn, and that the saved comic is `play`'s. Random sessions are compared with a plain model
+  that keeps only the moves that stand.
+- That a challenge's rival makes the move that `watch` would make, and so plays as well as it does there.
 - That a challenge also begins if the computer's own first move throws its forced win away.
-- Reading the options, a move and a crater's map, and saving the comic.
+- Reading the options, a move, a typed line and a crater's map, and saving the comic.
 - That dealing finds a day, that the line after an escape is played out, and that a seed repeats.
 - That the escape is the best one: that it wins whenever the loser had a forced win.
 - How well a dozy or canny rover plays.
