@@ -43,3 +43,30 @@ Should these be played, with "nothing saves you" as the first hint?
   challenges saving to one file, a full output, closed input, CR LF, and one challenge piped into another.
 - Four comics in Chromium, three of them with a handicap. One had the flag beside a rover that stood
   right in front of the other. The faces and lumps could still be made out.
+
+## 2027-01-06, a second look: pictures, terminals and interruptions
+
+**No bug was found.** The question above is still open.
+
+### What was tried
+
+- 4,525 matches through `play`, most of them picked for extremes: eight lumps on one rover, a heap of
+  six, and six kicked up at once. None panicked, and every comic was well-formed XML with no broken reference.
+- README.md's gap about what hides what. The 15,721 panels of 1,000 comics were measured in Chromium,
+  with the clay filters off. No trail's crumb touched a rock, none of the 1,068 flags covered a face, and
+  no caption or speech was too wide. No lump was wholly hidden, and three quarters of every face showed.
+  Three extreme comics were also looked at with the filters on.
+- `challenge` in a pseudo-terminal: Ctrl-D on a turn, in mid-line and at "Retry?", Ctrl-C, an arrow key,
+  backspace, a hang-up, and stopping and continuing. Also non-blocking pipes, a byte-order mark, a
+  player or a reader who waits for two minutes, and `-o` to a named pipe that's opened late.
+- 180 challenges killed while saving over and over, with the comic being read all the while. It was
+  always whole. One Ctrl-C left a hidden `.saving~` file beside it.
+- The comic deleted, emptied, replaced, made private or turned into a link during a challenge. The next
+  reply saved it again, and kept the mode and the link. `-o /dev/stdout >> FILE` kept what FILE had.
+- 9,000 watched matches on random 64-bit seeds, at every pair of skills. Every day was different, and the
+  slowest took 0.15 s. A perfect rover never lost, canny beat dozy by 1,008 to 447, and every defeat had a fatal turn.
+
+### Noticed, but not bugs
+
+- Ctrl-C prints no "Moves:" line, as `quit` and Ctrl-D do, so resuming means retyping the story's moves.
+- `challenge -o FILE` replaces an earlier comic before the first move. Resuming that match draws it again.
