@@ -70,6 +70,11 @@ pub spec fn had_a_chance(duel: Duel, player: Player) -> Bool {
   not forces_win(duel.day, duel.positions[first_turn(duel, player)], player.rival())
 }
 
+// Whether any of the match's moves is the player's.
+pub spec fn has_moved(duel: Duel, player: Player) -> Bool {
+  any i in 0..duel.moves.size { duel.positions[i].mover() == player }
+}
+
 // A handicap has lost the player the match before they could move, so there's no hint to follow.
 pub type NoChance { pub readonly player: Player }
 
@@ -89,6 +94,9 @@ pub fn begin(take opening: Duel, player: Player, take rival: Rival) -> (Challeng
   // It's never refused if the opening leaves the player a chance, and so never on a level day.
   claim if had_a_chance(old opening, player) { succeeds }
   claim if is_level((old opening).day, (old opening).positions[0]) { succeeds }
+
+  // Nor is it refused if the opening has a move of the player's, however the match stands.
+  claim if has_moved(old opening, player) { succeeds }
 
   var game = Challenge { player, rival, duel: opening, stage: :finished }
   reply = game.carry_on(0)

@@ -83,7 +83,7 @@ fn Model.read(edit self, line: Str) -> Bool {
   duel = @duel()
   if duel.now().is_over() {
     if line != "y" { return false }
-    flag = postmortem.find_blunder(duel) else panic("a defeat has a flag")
+    flag = postmortem.find_blunder(duel) else panic("only a flag offers a retry")
     @moves.truncate(flag.at)
   } else if line == "undo" {
     own = duel.positions[..@moves.size].find_last_where(before => before.mover() == @player)
@@ -93,7 +93,24 @@ fn Model.read(edit self, line: Str) -> Bool {
     @let_rival_move()
   }
 
-  @duel().now().ending() is none or @duel().now().ending() == :won(@player.rival())
+  @goes_on()
+}
+
+// Whether the player is asked for a move, or offered a retry.
+fn Model.goes_on(self) -> Bool {
+  ending = @duel().now().ending()
+  ending is none or (ending == :won(@player.rival()) and @ever_had_a_chance())
+}
+
+fn Model.ever_had_a_chance(self) -> Bool {
+  duel = @duel()
+  duel.positions.any(turn => turn.mover() == @player and hint(duel.day, turn) != :hopeless)
+}
+
+fn Model.is_at_a_lost_start(self) -> Bool {
+  duel = @duel()
+  duel.positions[..@moves.size].all(before => before.mover() != @player)
+    and hint(duel.day, duel.now()) == :hopeless
 }
 
 const typed_lines = "park park park park park n1 e1 s1 w1 e2 w2 n6 undo undo hint y y oops"
@@ -105,8 +122,30 @@ test "the moves that stand agree with a plain model, whatever is typed" {
   dawn = deal.fair_start(Site.all[number % 5], edit rng)
   var model = Model { dawn, player, rival: Rival { skill, rng }, moves: [] }
   model.moves.grow_by(rng.below(6), :park)
-  var (game, _) = begin(model.duel(), player, model.rival)
+  expect_a_session_to_agree(model, edit rng)
+}
+
+test "at every handicap, an opening with a move of the player's is played by the usual rules" {
+  set_time_limit(120s)
+  (number, player) = (each(0..48), each(Player.all))
+  var rng = random.new(u64(number))
+  whole = scenes.random_duel(Site.all[number % 5], u64(number), handicaps[number % 16])
+  shortest = if player == :pip { 1 } else { 2 }
+  if whole.moves.size < shortest { return }  // Pip won before Mo could move.
+
+  count = each(shortest, rng.between(shortest, whole.moves.size), whole.moves.size)
+  dawn = Duel(whole.day, whole.positions[0])
+  rival = Rival { skill: Skill.all[number % 3], rng }
+  expect_a_session_to_agree(Model { dawn, player, rival, moves: whole.moves[..count] }, edit rng)
+}
+
+// Begins a challenge with the model's moves as its opening, and types random lines at both.
+fn expect_a_session_to_agree(take model: Model, edit rng: random.Rng) {
+  var (game, _) = begin(model.duel(), model.player, model.rival)
   model.let_rival_move()
+  expect game.duel == model.duel() and (game.stage != :finished) == model.goes_on()
+  if not model.goes_on() { return }
+
   for _ in 0..40 {
     is_retry = game.stage is :offering_retry(_) and rng.below(4) > 0
     line = if is_retry { "y" } else { rng.choice(typed_lines.words().list()) else "" }
@@ -115,8 +154,13 @@ test "the moves that stand agree with a plain model, whatever is typed" {
     expect game.duel == model.duel() and (game.stage != :finished) == goes_on
     if not goes_on { return }
 
-    // Whatever it took to get here, resuming from these moves asks the same question.
-    (_, resumed) = begin(model.duel(), player, model.rival)
-    expect printed.lines().last() == resumed.lines().last()
+    // Whatever it took to get here, resuming from these moves asks the same question, unless an
+    // undo has gone back to a lost start.
+    if model.is_at_a_lost_start() {
+      expect begin(model.duel(), model.player, model.rival) fails NoChance { .. }
+    } else {
+      (_, resumed) = begin(model.duel(), model.player, model.rival)
+      expect printed.lines().last() == resumed.lines().last()
+    }
   }
 }
