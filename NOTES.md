@@ -1,12 +1,7 @@
 # Notes
 
 ## Open questions
-- Should rule 10 give way to `--dust`? A handicap can leave the rival with a forced win before the
-  player's first move, as in `challenge --dust 4,1`, and then no hint can save them. The ticket asks
-  for a rival's head start, but doesn't lift rule 10, and the day mustn't change. So here the rule
-  stands, and just those challenges are refused, as a bad `--dust`. That's a lot: as Pip, on seeds 0
-  to 59, it's 50 days at `4,3`, 58 at `4,2` and 19 at `2,2`. They could be played instead, with "nothing
-  saves you" as the first hint, and maybe no flag or retry. For that, drop NoChance from `challenge.begin`.
+None.
 
 ## What must always hold
 1. The total dust never changes during a match. Lumps that `--dust` leaves off are nowhere in the crater.
@@ -20,17 +15,18 @@
 8. In a challenge, the rival's move depends only on the seed, the crater, the starting dust, its skill
    and the moves that stand. Hints, typos, undoing, retrying and resuming never change it.
 9. A challenge's saved comic is exactly what `play` draws for the moves that stand.
-10. A player who follows the hints from dawn never loses.
+10. A player whose every move is one that a hint lists, including any in the opening, never loses.
 11. A lump's trail never crosses a rock, and the flag covers no face.
 12. Only `challenge` reads standard input.
 13. `--dust` never changes the crater, the starting squares or the forecast.
 14. `--dust 4,4` is the same as no `--dust`, in every story, rating and comic.
+15. A legal opening with a move of the player's is never refused, whatever the handicap.
 
 ## Other rules
 - With four lumps each, every dealt day is a draw with best play, so every defeat has a flag. Pip also
   has a losing move on its first turn, and so has Mo whenever Pip's first move kept the draw.
-- Whether a challenge is refused goes by the player's first turn. For Mo that's after Pip's first move,
-  supplied or chosen, so a challenge is played if that move throws Pip's forced win away.
+- If the opening has no move of the player's, a refusal goes by their first turn. For Mo that's after
+  Pip's first move, supplied or chosen, so a challenge is played if that move throws Pip's forced win away.
 - A bad supplied move is reported ahead of a `--dust` that leaves the player no chance.
 - A draw or an unfinished match has no flag, even if someone missed a win.
 - The fatal turn is the last one on which the loser could still have avoided losing.

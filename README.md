@@ -35,9 +35,10 @@ the same `--dust` again.
 A day is dealt to be a draw with four lumps each. With any other `--dust`, one rover often has a forced
 win at dawn, and `solve` says so. A loser who never had a chance gets no flag.
 
-Following the hints must never lose. So `challenge` refuses a `--dust` that leaves your rival a forced
-win on your first turn, and exits with 2. That's most days if your rival has the head start, and many
-if you both have the same few lumps. Another `--seed` may do, and the other commands refuse none.
+Following the hints must never lose. So if the opening has no move of yours, `challenge` refuses a
+`--dust` that gives your rival a forced win on your first turn, or a win before it, and exits with 2.
+That's most days if your rival has the head start, and many if you both have the same few lumps.
+Another `--seed` may do, and the other commands refuse none.
 
 ## Playing against the computer
 
@@ -49,8 +50,9 @@ if you both have the same few lumps. Another `--seed` may do, and the other comm
 - `quit`, or the end of input, stops. To resume, pass the words of the "Moves:" line, with the same
   options.
 
-If you lose, it offers a retry from the flagged turn, and `y` accepts. With `-o`, the file has the
-comic so far whenever it's waiting for you, so reload it in a browser to follow along.
+If you lose after having had a chance, it offers a retry from the flagged turn, and `y` accepts. With
+`-o`, the file has the comic so far whenever it's waiting for you, so reload it in a browser to follow
+along.
 
 ## The rules
 
@@ -114,9 +116,11 @@ A challenge:
 - The hint for a position says that you can force a win, or that nothing saves you, exactly when
   that's so. Unless nothing saves you, it has all of your best moves and no others, and at least one.
 - If every move of yours is a hinted one, including any in the opening, you never lose. For that,
-  every challenge is checked as it starts, and refused if your rival has a forced win on your first turn.
+  a challenge in which you've yet to move is checked as it starts, and refused if your rival has a
+  forced win on your first turn, or has already won.
 - That check never refuses four lumps each, or any other start where your rival has no forced win at
   dawn. Nor does it refuse Mo if a supplied first move threw Pip's win away.
+- A legal opening with a move of yours is never refused, whatever the handicap.
 - A refused challenge saves nothing and prints no board. Without `-o`, no challenge saves anything.
 - No other command reads standard input.
 
@@ -142,8 +146,8 @@ The proofs have two gaps:
   That goes by an estimate of each letter's width in DejaVu Sans, and your browser may use another font.
 - The words in the story, and what `solve` and `challenge` print.
 - That a challenge goes on until the match ends or you stop, that a defeat offers a retry from the
-  flagged turn, and that the saved comic is `play`'s. Random sessions are compared with a plain model
-  that keeps only the moves that stand.
+  flagged turn just when you had a chance, and that the saved comic is `play`'s. Random sessions, at
+  every handicap, are compared with a plain model that keeps only the moves that stand.
 - That a challenge's rival makes the move that `watch` would make, and so plays as well as it does there.
 - That a challenge also begins if the computer's own first move throws its forced win away.
 - Reading the options, a move, a typed line and a crater's map, and saving the comic.

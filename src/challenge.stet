@@ -70,6 +70,11 @@ pub spec fn had_a_chance(duel: Duel, player: Player) -> Bool {
   not forces_win(duel.day, duel.positions[first_turn(duel, player)], player.rival())
 }
 
+// Whether the rival had already won when the player's first turn was due.
+pub spec fn lost_without_a_turn(duel: Duel, player: Player) -> Bool {
+  duel.positions[first_turn(duel, player)].ending() == :won(player.rival())
+}
+
 // Whether any of the match's moves is the player's.
 pub spec fn has_moved(duel: Duel, player: Player) -> Bool {
   any i in 0..duel.moves.size { duel.positions[i].mover() == player }
@@ -79,7 +84,8 @@ pub spec fn has_moved(duel: Duel, player: Player) -> Bool {
 pub type NoChance { pub readonly player: Player }
 
 // Also returns all that's printed before the first wait. Whoever follows the hints must never lose,
-// so this fails with NoChance if that can't be promised.
+// so this fails with NoChance if the player has yet to move and is already lost. A player who has
+// made a move from a lost start wasn't following a hint, and may play on.
 pub fn begin(take opening: Duel, player: Player, take rival: Rival) -> (Challenge, Text) {
   claim if succeeds {
     game = result.0
@@ -88,7 +94,8 @@ pub fn begin(take opening: Duel, player: Player, take rival: Rival) -> (Challeng
       and game.duel.continues(old opening)
       and game.has_replied_to((old opening).moves.size)
       and game.asks_the_player()
-      and had_a_chance(game.duel, player)
+      and (had_a_chance(game.duel, player) or has_moved(old opening, player))
+      and not lost_without_a_turn(game.duel, player)
   }
 
   // It's never refused if the opening leaves the player a chance, and so never on a level day.
@@ -98,6 +105,7 @@ pub fn begin(take opening: Duel, player: Player, take rival: Rival) -> (Challeng
   // Nor is it refused if the opening has a move of the player's, however the match stands.
   claim if has_moved(old opening, player) { succeeds }
 
+  is_yet_to_move = opening.moves.size == first_turn(opening, player)
   var game = Challenge { player, rival, duel: opening, stage: :finished }
   reply = game.carry_on(0)
 
@@ -106,9 +114,11 @@ pub fn begin(take opening: Duel, player: Player, take rival: Rival) -> (Challeng
     computer.no_move_helps_its_mover(game.duel.day, game.duel.positions[0], game.duel.moves[0])
   }
 
-  first = game.duel.positions[first_turn(game.duel, player)]
   var solver = Solver(game.duel.day)
-  if solver.can_force_win(first, player.rival()) { fail NoChance { player } }
+  if is_yet_to_move and solver.can_force_win(game.duel.now(), player.rival()) {
+    fail NoChance { player }
+  }
+
   (game, "You are {player.title}. Type a move, hint, undo or quit.\n{reply}")
 }
 
@@ -120,6 +130,7 @@ pub fn Challenge.answer(edit self, request: Request) -> Text {
   // No undo or retry goes back to before the player's first turn.
   claim first_turn(@duel, @player) == first_turn(old @duel, @player)
   claim had_a_chance(@duel, @player) == had_a_chance(old @duel, @player)
+  claim lost_without_a_turn(@duel, @player) == lost_without_a_turn(old @duel, @player)
 
   // Nothing that's typed changes who plays whom, or how the rival chooses.
   claim @player == old @player and identical(@rival, old @rival)
@@ -244,10 +255,11 @@ fn Hint.text(self) -> Text {
   }
 }
 
-// Whoever had a chance, as `begin` makes sure, and only makes hinted moves, is never in a lost
-// position from their first turn on, so never loses. Their rival may play anything.
+// Whoever gets a turn, as `begin` makes sure, and only makes hinted moves, never loses. Their rival
+// may play anything. A lost start has no hinted move, so such a player gets no further than that.
 pub proof fn following_the_hints_never_loses(duel: Duel, player: Player, turns: Size) {
-  require had_a_chance(duel, player) and first_turn(duel, player) <= turns <= duel.moves.size
+  require not lost_without_a_turn(duel, player)
+  require first_turn(duel, player) <= turns <= duel.moves.size
   require every i in 0..duel.moves.size {
     if duel.positions[i].mover() == player {
       hint(duel.day, duel.positions[i]) returns _
@@ -255,7 +267,10 @@ pub proof fn following_the_hints_never_loses(duel: Duel, player: Player, turns: 
     }
   }
 
-  claim not forces_win(duel.day, duel.positions[turns], player.rival())
+  claim if had_a_chance(duel, player) or turns > first_turn(duel, player) {
+    not forces_win(duel.day, duel.positions[turns], player.rival())
+  }
+
   claim duel.positions[turns].ending() != :won(player.rival())
   decreases turns
 

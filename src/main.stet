@@ -19,7 +19,7 @@ const showcase_seed: u64 = 45
 
 // A duel between two dusty rovers, drawn as a plasticine comic. A move is "park", or a direction
 // and a distance, such as n1 or e2. Pip moves first. A challenge is refused if --dust gives your
-// rival a forced win before you can move.
+// rival a forced win before you can move, unless you supply an opening with a move of yours.
 data Options {
   seed: u64 = showcase_seed,     // chooses the day, and the computer's moves
   crater: Site?,                 // where to play, if not where the seed says

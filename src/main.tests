@@ -777,7 +777,7 @@ test "a challenge that's lost before the player can move is refused, and nothing
     with scenarios {
   (arguments, winner) = each(
     ("--dust 4,1", "Mo"),
-    ("--dust 4,1 --rival dozy e1", "Mo"),
+    ("--dust 4,1 --rival dozy", "Mo"),
     ("--dust 1,4 --as mo", "Pip"),
     ("--seed 1 --dust 3,4 --as mo --rival perfect", "Pip"),
     ("--seed 1 --dust 3,4 --as mo w1", "Pip"),
@@ -1026,6 +1026,12 @@ test "a lost opening with a move of Mo's is played" with scenarios {
       Moves: w1 park s2
 
       """
+  })
+}
+
+test "one move of Pip's is enough to play a lost start" with scenarios {
+  with_tool(() => {
+    expect transcript("--dust 4,1 --rival dozy e1", "").contains(" 1. Pip drives 1 east.\n")
   })
 }
 
