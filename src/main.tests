@@ -775,17 +775,21 @@ test "the help describes --dust" with scenarios {
 
 test "a challenge that's lost before the player can move is refused, and nothing is saved"
     with scenarios {
-  (arguments, winner) = each(
-    ("--dust 4,1", "Mo"),
-    ("--dust 4,1 --rival dozy", "Mo"),
-    ("--dust 1,4 --as mo", "Pip"),
-    ("--seed 1 --dust 3,4 --as mo --rival perfect", "Pip"),
-    ("--seed 1 --dust 3,4 --as mo w1", "Pip"),
+  (arguments, winner, options) = each(
+    ("--dust 4,3", "Mo", "--dust or --seed"),
+    ("--dust 4,1", "Mo", "--dust or --seed"),
+    ("--dust 4,1 --rival dozy", "Mo", "--dust or --seed"),
+    ("--seed 1 --dust 2,3", "Mo", "--dust or --seed"),
+    ("--dust 1,4 --as mo", "Pip", "--dust, --seed or --rival"),
+    ("--dust 1,4 --as mo park", "Pip", "--dust or --seed"),
+    ("--seed 9 --dust 2,1 --as mo", "Pip", "--dust, --seed or --rival"),
+    ("--seed 1 --dust 3,4 --as mo --rival perfect", "Pip", "--dust, --seed or --rival"),
+    ("--seed 1 --dust 3,4 --as mo w1", "Pip", "--dust or --seed"),
   )
   with_tool(() => {
     expect run_command("challenge {arguments} -o comic.svg", input: "hint\n") == CommandResult {
       exit_code: 2,
-      stderr: "eat-my-dust: --dust gives {winner} a forced win before you can move, so no hint could save you. Try another --dust or --seed\n",
+      stderr: "eat-my-dust: --dust gives {winner} a forced win before you can move. Try another {options}, or an opening with a move of yours\n",
     }
 
     expect read_file("comic.svg") is none
