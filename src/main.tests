@@ -796,6 +796,22 @@ test "a challenge that's lost before the player can move is refused, and nothing
   })
 }
 
+test "if another rival or an opening would lift a refusal, the refusal says so" with scenarios {
+  set_time_limit(120s)
+  (start, own_move) = each(("--as pip", "park"), ("--as mo", "e1 park"), ("--as mo w1", "park"))
+  command = "challenge --dust {each(handicaps)} {start}"
+  with_tool(() => {
+    results = Skill.all.map(skill => on_day_1("{command} --rival {skill}"))
+    refusals = results.filter(result => result.exit_code != 0)
+    if refusals.size < results.size {
+      expect refusals.all(refusal => refusal.stderr.contains("--rival"))
+    }
+
+    expect on_day_1("{command} {own_move}").exit_code == 0
+    expect refusals.all(refusal => refusal.stderr.contains("an opening with a move of yours"))
+  })
+}
+
 test "a rival's head start is played if it leaves the player a chance" with scenarios {
   with_tool(() => {
     expect transcript("--seed 14 --dust 4,3 --rival perfect", "hint\n").contains("Hint (draw): ")
