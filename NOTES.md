@@ -27,6 +27,8 @@ None.
   has a losing move on its first turn, and so has Mo whenever Pip's first move kept the draw.
 - If the opening has no move of the player's, a refusal goes by their first turn. For Mo that's after
   Pip's first move, supplied or chosen, so a challenge is played if that move throws Pip's forced win away.
+- A refusal names the rival, and suggests another `--dust` or `--seed`, or an opening with a move of the
+  player's. It also suggests `--rival` whenever the computer chose Pip's first move, even if none would help.
 - A bad supplied move is reported ahead of a `--dust` that leaves the player no chance.
 - A draw or an unfinished match has no flag, even if someone missed a win.
 - The fatal turn is the last one on which the loser could still have avoided losing.

@@ -81,7 +81,10 @@ pub spec fn has_moved(duel: Duel, player: Player) -> Bool {
 }
 
 // A handicap has lost the player the match before they could move, so there's no hint to follow.
-pub type NoChance { pub readonly player: Player }
+pub type NoChance {
+  pub readonly player: Player,
+  pub readonly computer_opened: Bool,  // If so, a rival of another skill might open differently.
+}
 
 // Also returns all that's printed before the first wait. Whoever follows the hints must never lose,
 // so this fails with NoChance if the player has yet to move and is already lost. A player who has
@@ -106,6 +109,7 @@ pub fn begin(take opening: Duel, player: Player, take rival: Rival) -> (Challeng
   claim if has_moved(old opening, player) { succeeds }
 
   is_yet_to_move = opening.moves.size == first_turn(opening, player)
+  computer_opened = opening.moves.is_empty() and opening.now().mover() != player
   var game = Challenge { player, rival, duel: opening, stage: :finished }
   reply = game.carry_on(0)
 
@@ -116,7 +120,7 @@ pub fn begin(take opening: Duel, player: Player, take rival: Rival) -> (Challeng
 
   var solver = Solver(game.duel.day)
   if is_yet_to_move and solver.can_force_win(game.duel.now(), player.rival()) {
-    fail NoChance { player }
+    fail NoChance { player, computer_opened }
   }
 
   (game, "You are {player.title}. Type a move, hint, undo or quit.\n{reply}")

@@ -189,6 +189,17 @@ fn run(options: Options) uses files, Stdin, Stdout {
   }
 }
 
+fn explain(lost: challenge.NoChance) -> LogLine {
+  winner = lost.player.rival().title
+  options: LogLine = if lost.computer_opened {
+    "--dust, --seed or --rival"
+  } else {
+    "--dust or --seed"
+  }
+
+  "--dust gives {winner} a forced win before you can move. Try another {options}, or an opening with a move of yours"
+}
+
 // It can't read the clock, a file or fresh random numbers, so a command with the same input
 // always gives the same comic.
 fn main() -> u8 uses Console, Env, Exit.quit, Log, Stdin, Stdout, files {
@@ -203,10 +214,7 @@ fn main() -> u8 uses Console, Env, Exit.quit, Log, Stdin, Stdout, files {
         1,
         "eat-my-dust: turn {bad.turn}: can't play {bad.word}: {system.unquoted_line(bad.reason)}",
       )
-      challenge.NoChance(lost) => io.report(
-        2,
-        "eat-my-dust: --dust gives {lost.player.rival().title} a forced win before you can move, so no hint could save you. Try another --dust or --seed",
-      )
+      challenge.NoChance(lost) => io.report(2, "eat-my-dust: {explain(lost)}")
       io.Error(reason) => io.report(3, "eat-my-dust: {reason}")
     }
   }
