@@ -38,7 +38,20 @@ win at dawn, and `solve` says so. A loser who never had a chance gets no flag.
 Following the hints must never lose. So if the opening has no move of yours, `challenge` refuses a
 `--dust` that gives your rival a forced win on your first turn, or a win before it, and exits with 2.
 That's most days if your rival has the head start, and many if you both have the same few lumps.
-Another `--seed` may do, and the other commands refuse none.
+Even your own head start can be lost, and so refused, as in `challenge --seed 1 --dust 2,3` and
+`challenge --seed 9 --dust 2,1 --as mo`. Another `--seed` may do, and the other commands refuse none.
+
+As Mo, your first turn comes after Pip's first move, so a refusal can depend on `--rival`.
+`challenge --seed 1 --dust 3,4 --as mo` is played, but it's refused with `--rival perfect`.
+
+To play a lost start anyway, supply your first move. An opening with a move of yours is always played,
+whether you're winning, losing or beaten. That takes one move as Pip, and two as Mo:
+
+    tmp/main challenge --dust 4,3 park
+    tmp/main challenge --seed 1 --dust 3,4 --as mo --rival perfect w1 park
+
+`undo` can then go back to your first turn, where `hint` says that nothing saves you. If you stop
+there, you'll need to supply a move of yours again to resume.
 
 ## Playing against the computer
 

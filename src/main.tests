@@ -818,6 +818,9 @@ test "a rival's head start is played if it leaves the player a chance" with scen
 
     // Pip had a forced win at dawn, and its first move threw that away.
     expect transcript("--seed 1 --dust 3,4 --as mo park", "hint\n").contains("Hint (win): ")
+
+    // So does the move that a canny Pip chooses.
+    expect transcript("--seed 1 --dust 3,4 --as mo", "hint\n").contains("Hint (win): ")
   })
 }
 
