@@ -186,4 +186,4 @@ hides its own square's label, and a rover's head hides part of the one behind it
 | commentary, sulks | The words |
 | comic, scene, trail, flag, finale, lettering, clay, props.svg | The pictures |
 | main | The command line |
-| scenes, svg, reader and proofreader (.tests) | The sample matches, and reading a comic back |
+| fixtures, svg, reader and proofreader (.tests) | The sample matches, and reading a comic back |

@@ -1,6 +1,6 @@
 import ./crater { Site }
 import ./deal
-import ./scenes { handicaps, sample_count }
+import ./fixtures { handicaps, sample_count }
 
 // The moves that `solve` rates with these words, in its order.
 fn rated(duel: Duel, worth: Str) -> Text {
@@ -9,7 +9,7 @@ fn rated(duel: Duel, worth: Str) -> Text {
 }
 
 test "a hint lists all of the moves that solve rates best" {
-  (_, whole) = scenes.sample(each(0..sample_count))
+  (_, whole) = fixtures.sample(each(0..sample_count))
   var duel = Duel(whole.day, whole.positions[0])
   for move in whole.moves {
     wins = rated(duel, "a forced win for {duel.now().mover().title}")
@@ -129,7 +129,7 @@ test "at every handicap, an opening with a move of the player's is played by the
   set_time_limit(120s)
   (number, player) = (each(0..48), each(Player.all))
   var rng = random.new(u64(number))
-  whole = scenes.random_duel(Site.all[number % 5], u64(number), handicaps[number % 16])
+  whole = fixtures.random_duel(Site.all[number % 5], u64(number), handicaps[number % 16])
   shortest = if player == :pip { 1 } else { 2 }
   if whole.moves.size < shortest { return }  // Pip won before Mo could move.
 

@@ -1,8 +1,8 @@
 import ./crater { Crater, Direction, Site, squares }
+import ./fixtures { handicaps, random_duel, sample_count }
 import ./proofreader
 import ./reader { Page, View }
 import ./rules { Flight, Move }
-import ./scenes { handicaps, random_duel, sample_count }
 import ./sulks { Cue }
 import ./svg { Spot }
 
@@ -62,7 +62,7 @@ test "the flag stands where the loser threw it away, and the escape follows it" 
 
 // One of the sample matches, and what its reader sees.
 fn sample(number: Int) -> (Duel, Page) {
-  (site, played) = scenes.sample(number)
+  (site, played) = fixtures.sample(number)
   (played, reader.read(draw(played, site, u64(number))))
 }
 
@@ -207,7 +207,7 @@ fn expect_trail(panel: View, flight: Flight?, mover: Player, gust: Gust) {
 
 test "wherever the rovers are and however it blows, a trail joins its ends and crosses no rock" {
   (site, toward, strength) = (each(Site.all), each(Direction.all), each(1..=3))
-  day = scenes.steady_day(site.map, toward, strength)
+  day = fixtures.steady_day(site.map, toward, strength)
   model = clay.crater_model(day.crater).text()
   for pip in day.crater.floor() {
     for mo in day.crater.floor() {
@@ -406,7 +406,7 @@ test "no words are printed over, and the flag covers no face, in any panel" {
 
 test "no words are printed over in the header, however long the seed is" {
   (site, seed) = (each(Site.all), u64(10).pow(each(0..20)))
-  (_, unplayed) = scenes.sample(0)
+  (_, unplayed) = fixtures.sample(0)
   expect proofreader.clashes(reader.read(draw(unplayed, site, seed)).header) == []
 }
 
@@ -423,7 +423,7 @@ test "every prop that's used is modeled, just once" {
 }
 
 test "the samples have every ending, and escapes that park, drive, win and draw" {
-  matches = List.filled_by(sample_count, number => scenes.sample(number).1)
+  matches = List.filled_by(sample_count, number => fixtures.sample(number).1)
   expect Set.of(matches.map(played => played.now().ending())).size == 4
 
   blunders = matches.filter_map(played => postmortem.find_blunder(played))
@@ -439,7 +439,7 @@ test "the samples have every ending, and escapes that park, drive, win and draw"
 test "the samples have every kind of turn in every direction" {
   var kinds = Set<(commentary.Event, Direction)>()
   for number in 0..sample_count {
-    (_, played) = scenes.sample(number)
+    (_, played) = fixtures.sample(number)
     for at, move in played.moves {
       before = played.positions[at]
       way = if move is :drive(direction, _) { direction } else { before.gust(played.day).toward }

@@ -1,6 +1,6 @@
 import ./crater { squares }
+import ./fixtures { dawn, sample_count, steady_day }
 import ./rules { Player }
-import ./scenes { dawn, sample_count, steady_day }
 
 fn played(map: Str, pip: Str, mo: Str, moves: Str) -> Duel {
   var record = Duel(steady_day(map, :east, 1), dawn(pip, mo))
@@ -67,7 +67,7 @@ test "the analysis rates every legal move" {
 }
 
 test "the board shows the position, and the gusts that are still to come" {
-  (_, duel) = scenes.sample(each(0..sample_count))
+  (_, duel) = fixtures.sample(each(0..sample_count))
   for position in duel.positions {
     lines = board(duel.day, position).lines()
     for square in squares {
@@ -92,7 +92,7 @@ test "the board shows the position, and the gusts that are still to come" {
 }
 
 test "a turn is told by what it really changed" {
-  (_, duel) = scenes.sample(each(0..sample_count))
+  (_, duel) = fixtures.sample(each(0..sample_count))
   for at, move in duel.moves {
     (before, after) = (duel.positions[at], duel.positions[at + 1])
     (mover, rival) = (before.mover(), before.mover().rival())
@@ -118,7 +118,7 @@ test "a turn is told by what it really changed" {
 }
 
 test "the story names the winner and the loser, or whose turn it is" {
-  (_, duel) = scenes.sample(each(0..sample_count))
+  (_, duel) = fixtures.sample(each(0..sample_count))
   (told, end) = (story(duel), duel.now())
   blunder = postmortem.find_blunder(duel)
   expect told.contains("It's a draw.") == (end.ending() == :draw)
@@ -143,7 +143,7 @@ fn worth(day: Day, position: Position) -> Text {
 }
 
 test "the analysis gives the position and each legal move its own worth" {
-  (_, whole) = scenes.sample(each(0..sample_count))
+  (_, whole) = fixtures.sample(each(0..sample_count))
   var duel = Duel(whole.day, whole.positions[0])
   for move in whole.moves {
     now = duel.now()
@@ -160,7 +160,7 @@ test "the analysis gives the position and each legal move its own worth" {
 }
 
 test "a reader who plays the story's best play never changes what the match is worth" {
-  (_, duel) = scenes.sample(each(0..sample_count))
+  (_, duel) = fixtures.sample(each(0..sample_count))
   found = postmortem.find_blunder(duel) else return
   told = story(duel)
   (_, some(words)) = told.cut_text("Best play: ") else panic("the story has no best play")

@@ -1,6 +1,6 @@
 import ./crater { Site }
+import ./fixtures { dawn, open_ground, random_start, steady_day }
 import ./rules { Ending, Player }
-import ./scenes { dawn, open_ground, random_start, steady_day }
 
 test "even a dozy rover takes a free shot" (seed: u64) {
   var rng = random.new(seed), solver = Solver(steady_day(open_ground, :east, 2))

@@ -1,6 +1,6 @@
 import random
 import ./crater { Direction, Site, squares }
-import ./scenes { dawn, handicaps, open_ground, random_start, steady_day }
+import ./fixtures { dawn, handicaps, open_ground, random_start, steady_day }
 
 test "a refused move leaves the record as it was" {
   var duel = Duel(steady_day(open_ground, :east, 1), dawn("a1", "a2"))

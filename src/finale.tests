@@ -1,6 +1,6 @@
 import random
 import ./crater { Site }
-import ./scenes { random_duel }
+import ./fixtures { random_duel }
 
 test "only a spotless rover calls home, and only a draw ends in snores" (site: Site, seed: u64) {
   var script = Script(random.new(seed))

@@ -1,7 +1,7 @@
+import ./fixtures { dawn, open_ground, square, steady_day }
 import ./proofreader
 import ./reader
 import ./scene
-import ./scenes { dawn, open_ground, square, steady_day }
 
 const day = steady_day(open_ground, :north, 1)
 

@@ -2,9 +2,9 @@
 import server/scenarios {
   CommandResult, becomes_true, read_file, run_command, start_command, write_file,
 }
+import ./fixtures { handicaps }
 import ./proofreader
 import ./reader
-import ./scenes { handicaps }
 import ./svg
 
 fn with_tool(scene: fn()) { scenarios.run(main, autostart: false, scene) }

@@ -1,5 +1,5 @@
 import ./crater { Site }
-import ./scenes { dawn, random_duel, steady_day }
+import ./fixtures { dawn, random_duel, steady_day }
 
 // Two lanes with a wall between them, so it's a plain race, which Pip wins by parking.
 fn race(moves: [Move]) -> Duel {

@@ -1,4 +1,4 @@
-import ./scenes { dawn, open_ground, square, steady_day }
+import ./fixtures { dawn, open_ground, square, steady_day }
 
 fn Position.after_all(self, day: Day, moves: [Move]) -> Position {
   var position = self

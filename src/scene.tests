@@ -1,6 +1,6 @@
+import ./fixtures { dawn, open_ground, steady_day }
 import ./proofreader
 import ./svg
-import ./scenes { dawn, open_ground, steady_day }
 
 const day = steady_day(open_ground, :east, 2)
 

@@ -1,5 +1,5 @@
 import ./crater { Site }
-import ./scenes { dawn, open_ground, steady_day, random_duel }
+import ./fixtures { dawn, open_ground, steady_day, random_duel }
 
 test "whoever starts wins a plain race" {
   var solver = Solver(steady_day("..... ##### ##### .....", :east, 1))
