@@ -1,5 +1,5 @@
 import ./crater { Crater, Direction, Site, squares }
-import ./fixtures { handicaps, random_duel, sample_count }
+import ./fixtures { handicaps, random_duel, read_picture, sample_count, scripted_duel }
 import ./proofreader
 import ./reader { Page, View }
 import ./rules { Flight, Move }
@@ -208,13 +208,11 @@ fn expect_trail(panel: View, flight: Flight?, mover: Player, gust: Gust) {
 test "wherever the rovers are and however it blows, a trail joins its ends and crosses no rock" {
   (site, toward, strength) = (each(Site.all), each(Direction.all), each(1..=3))
   day = fixtures.steady_day(site.map, toward, strength)
-  model = clay.crater_model(day.crater).text()
   for pip in day.crater.floor() {
     for mo in day.crater.floor() {
       if pip == mo { continue }
       before = Position.at_dawn(pip, mo)
-      panel =
-        reader.read("{model}<g class='panel'>{scene.turn(day, before, :park).text()}</g>").panels[0]
+      panel = read_picture(day.crater, scene.turn(day, before, :park))
       expect not panel.trail_crosses_a_rock()
       expect_trail(panel, before.flight(day), :pip, before.gust(day))
     }
@@ -374,8 +372,7 @@ test "the solver's row shows the last chance, the escape, and the ending that it
   // A reader who plays the moves in the last caption reaches the ending in the picture.
   words =
     ending.caption().strip_prefix("It could have gone: ") else panic("the caption has no moves")
-  var line = Duel(day, before)
-  for word in words.words() { line.play(notation.read(word) else panic("not a move")) }
+  line = scripted_duel(day, before, words)
   expect line.moves[0] == blunder.escape and line.now().ending() == blunder.missed
   expect_close_up(ending, line.now())
 }

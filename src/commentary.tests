@@ -1,17 +1,13 @@
 import ./crater { squares }
-import ./fixtures { dawn, sample_count, steady_day }
+import ./fixtures { dawn, sample_count, scripted_duel, steady_day, two_lanes }
 import ./rules { Player }
 
 fn played(map: Str, pip: Str, mo: Str, moves: Str) -> Duel {
-  var record = Duel(steady_day(map, :east, 1), dawn(pip, mo))
-  for word in moves.words() { record.play(notation.read(word) else panic("not a move")) }
-  record
+  scripted_duel(steady_day(map, :east, 1), dawn(pip, mo), moves)
 }
 
-const lanes = "..... ##### ##### ....."
-
 test "a lost race is told, with its blunder" {
-  expect story(played(lanes, "a1", "a4", "p p e2 p p p p p")) == """
+  expect story(played(two_lanes, "a1", "a4", "p p e2 p p p p p")) == """
       a b c d e
     1 P . . . .
     2 # # # # #
@@ -48,7 +44,7 @@ test "hits, bounces, shelter and clean drives are told" {
 }
 
 test "the analysis rates every legal move" {
-  expect analysis(played(lanes, "a1", "a4", "p p")) == """
+  expect analysis(played(two_lanes, "a1", "a4", "p p")) == """
       a b c d e
     1 P 1 . . .
     2 # # # # #
@@ -164,8 +160,7 @@ test "a reader who plays the story's best play never changes what the match is w
   found = postmortem.find_blunder(duel) else return
   told = story(duel)
   (_, some(words)) = told.cut_text("Best play: ") else panic("the story has no best play")
-  var line = Duel(duel.day, duel.positions[found.at])
-  for word in words.words() { line.play(notation.read(word) else panic("not a move")) }
+  line = scripted_duel(duel.day, duel.positions[found.at], words)
   expect line.moves.first() == found.escape and line.now().is_over()
   for position in line.positions {
     expect told.contains("which keeps {worth(duel.day, position)}.")

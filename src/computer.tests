@@ -1,5 +1,5 @@
 import ./crater { Site }
-import ./fixtures { dawn, open_ground, random_start, steady_day }
+import ./fixtures { dawn, open_ground, random_start, steady_day, two_lanes }
 import ./rules { Ending, Player }
 
 test "even a dozy rover takes a free shot" (seed: u64) {
@@ -8,7 +8,7 @@ test "even a dozy rover takes a free shot" (seed: u64) {
 }
 
 test "a canny rover leaves the rim, where parking gets it nowhere" (seed: u64) {
-  var rng = random.new(seed), solver = Solver(steady_day("..... ##### ##### .....", :east, 1))
+  var rng = random.new(seed), solver = Solver(steady_day(two_lanes, :east, 1))
   expect choose(edit solver, dawn("e1", "a4"), :canny, edit rng) is :drive(:west, _)
 }
 

@@ -1,11 +1,18 @@
 // Small set-ups for the tests of every module.
+import markup
 import random
+import ./clay
 import ./crater { Crater, Direction, Site, Square, squares }
 import ./duel { Duel }
 import ./handicap { Handicap }
+import ./notation
+import ./reader { View }
 import ./rules { Day, Gust, Position, Strength, sunset }
 
 pub const open_ground = "..... ..... ..... ....."
+
+// Rows 1 and 4, with a wall between them. A rover in each can't reach the other, so it's a race.
+pub const two_lanes = "..... ##### ##### ....."
 
 pub fn square(label: Str) -> Square {
   squares.first_where(each_square => each_square.label() == label) else panic("no such square")
@@ -18,6 +25,13 @@ pub fn steady_day(map: Str, toward: Direction, strength: Strength) -> Day {
 
 pub fn dawn(pip: Str, mo: Str, dust: Handicap = Handicap {}) -> Position {
   Position.at_dawn(square(pip), square(mo), dust)
+}
+
+// A match of the moves in a string such as "park e2".
+pub fn scripted_duel(day: Day, start: Position, moves: Str) -> Duel {
+  var played = Duel(day, start)
+  for word in moves.words() { played.play(notation.read(word) else panic("not a move")) }
+  played
 }
 
 // Four lumps each comes last.
@@ -62,4 +76,9 @@ pub fn sample(number: Int) -> (Site, Duel) {
   var unfinished = Duel(whole.day, whole.positions[0])
   for move in whole.moves.first_items(number / 8) { unfinished.play(move) }
   (site, unfinished)
+}
+
+// Reads one picture back, as if it were the only panel of a comic in this crater.
+pub fn read_picture(crater: Crater, picture: Html) -> View {
+  reader.read("{clay.crater_model(crater).text()}<g class='panel'>{picture.text()}</g>").panels[0]
 }

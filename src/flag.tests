@@ -1,18 +1,15 @@
-import ./fixtures { dawn, open_ground, square, steady_day }
+import ./fixtures { dawn, open_ground, read_picture, square, steady_day }
 import ./proofreader
-import ./reader
 import ./scene
 
 const day = steady_day(open_ground, :north, 1)
 
 test "wherever the rovers are, the flag stands in its own red square and covers no face or label" {
   (flagged, pip) = (each(squares), each(squares))
-  model = clay.crater_model(day.crater).text()
   for mo in squares.filter(other => other != pip) {
     shown = Position.at_dawn(pip, mo)
     moods = clay.Moods { pip: :splatted, mo: :splatted }
-    picture = scene.still(day, shown, moods, plant(flagged, shown)).text()
-    panel = reader.read("{model}<g class='panel'>{picture}</g>").panels[0]
+    panel = read_picture(day.crater, scene.still(day, shown, moods, plant(flagged, shown)))
     expect not proofreader.flag_covers_a_face(panel.shapes)
     expect proofreader.clashes(panel.labels + panel.shapes) == []
     for part in ["#flag", "#flagged-square"] {

@@ -1,9 +1,9 @@
 import ./crater { Site }
-import ./fixtures { dawn, random_duel, steady_day }
+import ./fixtures { dawn, random_duel, steady_day, two_lanes }
 
-// Two lanes with a wall between them, so it's a plain race, which Pip wins by parking.
+// A plain race, which Pip wins by parking. After these moves, both rovers park until it's over.
 fn race(moves: [Move]) -> Duel {
-  var played = Duel(steady_day("..... ##### ##### .....", :east, 1), dawn("a1", "a4"))
+  var played = Duel(steady_day(two_lanes, :east, 1), dawn("a1", "a4"))
   for move in moves { played.play(move) }
   while not played.now().is_over() { played.play(:park) }
   played

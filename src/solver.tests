@@ -1,18 +1,18 @@
 import ./crater { Site }
-import ./fixtures { dawn, open_ground, steady_day, random_duel }
+import ./fixtures { dawn, random_duel, steady_day, two_lanes }
 
 test "whoever starts wins a plain race" {
-  var solver = Solver(steady_day("..... ##### ##### .....", :east, 1))
+  var solver = Solver(steady_day(two_lanes, :east, 1))
   expect solver.verdict(dawn("a1", "a4")) == :won(:pip)
 }
 
 test "a turn spent leaving the rim loses that race" {
-  var solver = Solver(steady_day("..... ##### ##### .....", :east, 1))
+  var solver = Solver(steady_day(two_lanes, :east, 1))
   expect solver.verdict(dawn("e1", "a4")) == :won(:mo)
 }
 
 test "it's a draw if nobody has room to get clean" {
-  var solver = Solver(steady_day("..... ##### ##### .....", :north, 3))
+  var solver = Solver(steady_day(two_lanes, :north, 3))
   expect solver.verdict(dawn("a1", "a4")) == :draw
 }
 
