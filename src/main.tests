@@ -9,76 +9,96 @@ import ./svg
 
 fn with_tool(scene: fn()) { scenarios.run(main, autostart: false, scene) }
 
-// A later --seed overrides this one.
-fn on_day_1(arguments: Str) -> CommandResult { run_command("--seed 1 {arguments}") }
-
-// Runs a command that saves its comic, and returns the story that it prints.
-fn story(arguments: Str) -> Text {
-  result = on_day_1("{arguments} -o comic.svg")
+// Runs a command that has to succeed, and returns what it prints.
+fn printed_by(arguments: Str, typed: [u8] = []) -> Text {
+  result = run_command(arguments, input: typed)
   expect result.exit_code == 0 and result.stderr == ""
   result.stdout
 }
 
-const first_match = "e1 park s2 e1 park s1 park park park park park"
+// What a command prints when it saves its comic, as comic.svg.
+fn story(arguments: Str) -> Text { printed_by("{arguments} -o comic.svg") }
+
+// All that a challenge prints when this is typed.
+fn transcript(arguments: Str, typed: [u8]) -> Text { printed_by("challenge {arguments}", typed) }
+
+// The words after "Moves: ", where a story last has them.
+fn moves_in(told: Str) -> List<Text> {
+  line = told.lines().last_where(line => line.starts_with("Moves: ")) else return []
+  line.trim_prefix("Moves: ").words().map(word => Text(word))
+}
+
+fn clashes_in(comic: Str) -> List<Text> { proofreader.clashes(svg.shapes(comic)) }
+
+// The match that `watch --seed 1` plays, which Pip wins.
+const seed_1_match = "e1 park s2 e1 park s1 park park park park park"
 
 test "a watched match can be replayed from its moves" with scenarios {
   with_tool(() => {
-    watched = story("watch")
-    expect watched.contains("Moves: {first_match}\n")
+    watched = story("watch --seed 1")
+    expect watched.contains("Moves: {seed_1_match}\n")
     expect watched.contains("Mo threw it away on turn 2, by parking.\n")
-    expect story("play {first_match}") == watched
-    expect on_day_1("play {first_match}") == on_day_1("watch")
+    expect story("play --seed 1 {seed_1_match}") == watched
+    expect run_command("play --seed 1 {seed_1_match}") == run_command("watch --seed 1")
   })
 }
 
 test "the comic is printed, unless it's saved" with scenarios {
   with_tool(() => {
-    printed = on_day_1("play park").stdout
+    printed = printed_by("play --seed 1 park")
     expect printed.starts_with("<svg ") and printed.ends_with("</svg>\n")
-    expect story("play park").contains("To be continued.")
+    expect story("play --seed 1 park").contains("To be continued.")
     expect read_file("comic.svg") == printed
   })
 }
 
 test "a comic that can't be saved is reported, and a bad move saves nothing" with scenarios {
   with_tool(() => {
-    unsaved = on_day_1("play -o missing/comic.svg")
+    unsaved = run_command("play --seed 1 -o missing/comic.svg")
     expect unsaved.exit_code == 3 and unsaved.stdout == "" and unsaved.stderr.contains("missing")
-    expect on_day_1("play zz -o comic.svg").exit_code == 1 and read_file("comic.svg") is none
+    expect run_command("play --seed 1 zz -o comic.svg").exit_code == 1
+      and read_file("comic.svg") is none
   })
 }
 
 test "a comic replaces the file that's there, unless a move is bad" with scenarios {
   command = each("play", "watch", "challenge")
-  bad_moves = each("e1 zz", "e1 e6 park", "{first_match} park")
+  bad_moves = each("e1 zz", "e1 e6 park", "{seed_1_match} park")
   with_tool(() => {
     older = "an older, longer comic\n".repeat(10_000)
     write_file("comic.svg", older)
-    refused = on_day_1("{command} {bad_moves} -o comic.svg")
+    refused = run_command("{command} --seed 1 {bad_moves} -o comic.svg")
     expect refused.exit_code == 1 and refused.stdout == "" and read_file("comic.svg") == older
 
-    told = story("{command} e1")
+    told = story("{command} --seed 1 e1")
     drawn = if command == "challenge" { "play {moves_in(told).join(" ")}" } else { "{command} e1" }
-    expect read_file("comic.svg") == on_day_1(drawn).stdout
+    expect read_file("comic.svg") == printed_by("{drawn} --seed 1")
   })
 }
 
 test "the title names the crater and the seed, which is 45 unless it's given" with scenarios {
   with_tool(() => {
     expect run_command("play") == run_command("play --seed 45")
-    expect run_command("play").stdout
-      .contains("<title>Eat My Dust, in the Pudding Bowl, on day 45<")
-    expect on_day_1("play --crater twins").stdout.contains(", in Twin Pebbles, on day 1</text>")
+    expect printed_by("play").contains("<title>Eat My Dust, in the Pudding Bowl, on day 45<")
+    expect printed_by("play --seed 1 --crater twins").contains(", in Twin Pebbles, on day 1</text>")
   })
 }
 
 test "the options choose the day and the players" with scenarios {
   with_tool(() => {
-    expect story("play --seed 2") != story("play")
-    expect story("play --crater boot") == story("play")
-    expect story("play --crater bowl") != story("play")
-    expect story("watch --pip perfect --mo perfect").contains("It's a draw.")
-    expect story("watch park --mo perfect").contains("Pip threw it away on turn 1")
+    expect story("play --seed 2") != story("play --seed 1")
+    expect story("play --seed 1 --crater boot") == story("play --seed 1")
+    expect story("play --seed 1 --crater bowl") != story("play --seed 1")
+    expect story("watch --seed 1 --pip perfect --mo perfect").contains("It's a draw.")
+    expect story("watch --seed 1 park --mo perfect").contains("Pip threw it away on turn 1")
+  })
+}
+
+test "--seed may come before the command, and the last one counts" with scenarios {
+  command = each("play", "watch", "solve", "challenge")
+  with_tool(() => {
+    expect printed_by("--seed 1 {command}") == printed_by("{command} --seed 1")
+    expect printed_by("--seed 1 {command} --seed 2") == printed_by("{command} --seed 2")
   })
 }
 
@@ -94,8 +114,8 @@ test "--pip and --mo each set their own rover's skill" with scenarios {
 
 test "solve rates the moves from where the supplied ones stop" with scenarios {
   with_tool(() => {
-    expect on_day_1("solve").stdout.contains("It's Pip's turn. With best play it's a draw.\n")
-    expect on_day_1("solve park").stdout.ends_with("""
+    expect printed_by("solve --seed 1").contains("It's Pip's turn. With best play it's a draw.\n")
+    expect printed_by("solve --seed 1 park").ends_with("""
       It's Mo's turn. With best play it's a forced win for Mo.
         park  a forced win for Mo
         e1    a draw
@@ -103,7 +123,7 @@ test "solve rates the moves from where the supplied ones stop" with scenarios {
         w2    a forced win for Mo
 
       """)
-    expect on_day_1("solve {first_match}").stdout.contains("The escape was driving 1 west")
+    expect printed_by("solve --seed 1 {seed_1_match}").contains("The escape was driving 1 west")
   })
 }
 
@@ -118,21 +138,26 @@ table BadRun | arguments: Str                     | message: Str {
 test "a bad move is refused, with its turn and the reason" with scenarios {
   bad = each(BadRun.all)
   with_tool(() => {
-    expect on_day_1(bad.arguments)
+    expect run_command("{bad.arguments} --seed 1")
       == CommandResult { exit_code: 1, stderr: "eat-my-dust: {bad.message}\n" }
   })
 }
 
 test "a bad option is refused" with scenarios {
-  with_tool(() => {
-    expect on_day_1(each("challenge --as rock", "challenge --rival lucky")).exit_code == 2
-    expect on_day_1(each("", "dance", "play --seed -1", "watch --mo lucky")).exit_code == 2
-  })
+  bad = each(
+    "",
+    "dance",
+    "play --seed -1",
+    "watch --mo lucky",
+    "challenge --as rock",
+    "challenge --rival lucky",
+  )
+  with_tool(() => { expect run_command("--seed 1 {bad}").exit_code == 2 })
 }
 
 test "the first match that anyone sees has some of everything" with scenarios {
   with_tool(() => {
-    told = run_command("watch -o comic.svg").stdout
+    told = printed_by("watch -o comic.svg")
     expect ["lands on", "bounces", "kicks up", "spotless", "threw it away"].all(
       part => told.contains(part)
     )
@@ -141,8 +166,7 @@ test "the first match that anyone sees has some of everything" with scenarios {
 
 test "no trail flies over the rock in the first match that anyone sees" with scenarios {
   with_tool(() => {
-    expect not reader.read(run_command("watch").stdout).panels
-      .any(panel => panel.trail_crosses_a_rock())
+    expect not reader.read(printed_by("watch")).panels.any(panel => panel.trail_crosses_a_rock())
   })
 }
 
@@ -150,41 +174,28 @@ test "a rover that's been hit doesn't look as if it could drive farther than it 
     with scenarios {
   with_tool(() => {
     expect run_command("play park n1 park e2").stderr.contains("too few clean panels")
-    page = reader.read(run_command("play park n1 park").stdout)
+    page = reader.read(printed_by("play park n1 park"))
     expect page.panels[2].clean_panels("mo") == 2
     expect page.panels[3].clean_panels("mo") == 1
   })
 }
 
-fn clashes_in(arguments: Str) -> List<Text> {
-  printed = run_command(arguments)
-  expect printed.exit_code == 0
-  proofreader.clashes(svg.shapes(printed.stdout))
-}
-
 test "a long seed doesn't run into the forecast" with scenarios {
   with_tool(() => {
-    expect clashes_in("play --crater bowl --seed 18446744073709551615") == []
+    expect clashes_in(printed_by("play --crater bowl --seed 18446744073709551615")) == []
   })
 }
 
 test "an escape in the south-west has room for its noise" with scenarios {
   with_tool(() => {
-    expect clashes_in("play --seed 296 n2 w1 p p p p p e4 p w2 p p p p") == []
+    expect clashes_in(printed_by("play --seed 296 n2 w1 p p p p p e4 p w2 p p p p")) == []
   })
 }
 
 test "the flag doesn't hide the fatal turn's noise" with scenarios {
   with_tool(() => {
-    expect clashes_in("play --seed 599 --crater bowl p p p p p p p e1 p p p p") == []
+    expect clashes_in(printed_by("play --seed 599 --crater bowl p p p p p p p e1 p p p p")) == []
   })
-}
-
-// Returns all that a challenge prints when this is typed.
-fn transcript(arguments: Str, typed: [u8]) -> Text {
-  result = run_command("challenge {arguments}", input: typed)
-  expect result.exit_code == 0 and result.stderr == ""
-  result.stdout
 }
 
 test "a challenge that's won ends with the rest of the story, and reads no more" with scenarios {
@@ -247,12 +258,6 @@ test "a line that isn't UTF-8 is just a typo" with scenarios {
   with_tool(() => {
     expect transcript("", [0xff, 0, '\n', 'p']) == transcript("", "jump\np")
   })
-}
-
-// The words after "Moves: ", where a story last has them.
-fn moves_in(told: Str) -> List<Text> {
-  line = told.lines().last_where(line => line.starts_with("Moves: ")) else return []
-  line.trim_prefix("Moves: ").words().map(word => Text(word))
 }
 
 test "the rival makes the move that watch would make next" with scenarios {
@@ -559,7 +564,7 @@ test "whenever a challenge waits, and at its end, the file has play's comic of t
       seen = if typed == "" { 0 } else { game.stdout().size }
       game.type_text(typed)
       expect becomes_true(1s, () => game.stdout()[seen..].contains(question))
-      expect read_file("comic.svg") == run_command("play --seed 6 {moves}").stdout
+      expect read_file("comic.svg") == printed_by("play --seed 6 {moves}")
       write_file("comic.svg", "scribbled on")
     }
 
@@ -572,8 +577,7 @@ test "saving the comic doesn't change what a challenge prints" with scenarios {
   with_tool(() => {
     printed = transcript("--as mo --crater twins", typed)
     expect transcript("--as mo --crater twins -o comic.svg", typed) == printed
-    expect read_file("comic.svg")
-      == run_command("play --crater twins {moves_in(printed).join(" ")}").stdout
+    expect read_file("comic.svg") == printed_by("play --crater twins {moves_in(printed).join(" ")}")
   })
 }
 
@@ -582,12 +586,6 @@ test "a challenge whose comic can't be saved exits with 3" with scenarios {
     unsaved = run_command("challenge -o missing/comic.svg", input: "e1\n")
     expect unsaved.exit_code == 3 and unsaved.stdout == "" and unsaved.stderr.contains("missing")
   })
-}
-
-fn printed_by(arguments: Str) -> Text {
-  result = run_command(arguments)
-  expect result.exit_code == 0 and result.stderr == ""
-  result.stdout
 }
 
 test "solve rates the moves with the lumps that --dust gives" with scenarios {
@@ -732,13 +730,15 @@ test "--dust changes only the board's dust, and the comic has just those lumps" 
 
 test "--dust 4,4 changes nothing" with scenarios {
   command = each("play e1 park", "watch", "watch -o comic.svg", "solve park", "challenge --as mo")
-  with_tool(() => { expect on_day_1("{command} --dust 4,4") == on_day_1(command) })
+  with_tool(() => {
+    expect run_command("{command} --seed 1 --dust 4,4") == run_command("{command} --seed 1")
+  })
 }
 
 test "a handicapped match replays from its moves and the same --dust" with scenarios {
   dust = each(handicaps)
   with_tool(() => {
-    moves = moves_in(story("watch --dust {dust}")).join(" ")
+    moves = moves_in(story("watch --seed 1 --dust {dust}")).join(" ")
     expect printed_by("play --seed 1 {moves} --dust {dust}") == read_file("comic.svg")
   })
 }
@@ -799,15 +799,15 @@ test "a challenge that's lost before the player can move is refused, and nothing
 test "if another rival or an opening would lift a refusal, the refusal says so" with scenarios {
   set_time_limit(120s)
   (start, own_move) = each(("--as pip", "park"), ("--as mo", "e1 park"), ("--as mo w1", "park"))
-  command = "challenge --dust {each(handicaps)} {start}"
+  command = "challenge --seed 1 --dust {each(handicaps)} {start}"
   with_tool(() => {
-    results = Skill.all.map(skill => on_day_1("{command} --rival {skill}"))
+    results = Skill.all.map(skill => run_command("{command} --rival {skill}"))
     refusals = results.filter(result => result.exit_code != 0)
     if refusals.size < results.size {
       expect refusals.all(refusal => refusal.stderr.contains("--rival"))
     }
 
-    expect on_day_1("{command} {own_move}").exit_code == 0
+    expect run_command("{command} {own_move}").exit_code == 0
     expect refusals.all(refusal => refusal.stderr.contains("an opening with a move of yours"))
   })
 }
