@@ -52,10 +52,15 @@ test "the comic is printed, unless it's saved" with scenarios {
   })
 }
 
-test "a comic that can't be saved is reported, and a bad move saves nothing" with scenarios {
+test "a comic that can't be saved is reported" with scenarios {
   with_tool(() => {
     unsaved = run_command("play --seed 1 -o missing/comic.svg")
     expect unsaved.exit_code == 3 and unsaved.stdout == "" and unsaved.stderr.contains("missing")
+  })
+}
+
+test "a bad move saves nothing" with scenarios {
+  with_tool(() => {
     expect run_command("play --seed 1 zz -o comic.svg").exit_code == 1
       and read_file("comic.svg") is none
   })
@@ -157,7 +162,7 @@ test "a bad option is refused" with scenarios {
 
 test "the first match that anyone sees has some of everything" with scenarios {
   with_tool(() => {
-    told = printed_by("watch -o comic.svg")
+    told = story("watch")
     expect ["lands on", "bounces", "kicks up", "spotless", "threw it away"].all(
       part => told.contains(part)
     )
@@ -515,7 +520,7 @@ test "a loser may retry from the flagged turn" with scenarios {
   })
 }
 
-test "an opening that's already lost offers a retry, which may be declined" with scenarios {
+test "an opening that ends in defeat offers a retry, which may be declined" with scenarios {
   with_tool(() => {
     expect transcript("--seed 4 park park park park park park park park", "n\nhint\n") == """
       You are Pip. Type a move, hint, undo or quit.
@@ -544,8 +549,11 @@ test "only y accepts a retry, and any other answer stops without a word" with sc
   with_tool(() => {
     expect transcript(lost, "{declined}\ny\n") == transcript(lost, "")
     expect transcript(lost, "\n Y \n").contains("(y/n)\nBack to turn 1.\n")
-    expect transcript("", "y") == transcript("", "jump")
   })
+}
+
+test "y is just a typo when no retry is offered" with scenarios {
+  with_tool(() => { expect transcript("", "y") == transcript("", "jump") })
 }
 
 test "whenever a challenge waits, and at its end, the file has play's comic of the moves that stand"
@@ -625,7 +633,7 @@ test "solve rates the moves with the lumps that --dust gives" with scenarios {
 
 test "a cleaner rover can drive farther from its first turn" with scenarios {
   with_tool(() => {
-    expect printed_by("play --seed 14 --dust 3,4 e3 park -o comic.svg") == """
+    expect story("play --seed 14 --dust 3,4 e3 park") == """
         a b c d e
       1 . . . # #
       2 . o . # #
@@ -640,7 +648,12 @@ test "a cleaner rover can drive farther from its first turn" with scenarios {
       Moves: e3 park
 
       """
-    expect printed_by("play --seed 1 --dust 4,4 e1 park -o comic.svg") == """
+  })
+}
+
+test "with --dust 4,4, the story starts with four lumps each" with scenarios {
+  with_tool(() => {
+    expect story("play --seed 1 --dust 4,4 e1 park") == """
         a b c d e
       1 . P . # #
       2 . o . # #
@@ -658,7 +671,7 @@ test "a cleaner rover can drive farther from its first turn" with scenarios {
   })
 }
 
-test "a head start can beat a perfect rival" with scenarios {
+test "with a head start, the first hint can be a win, even against a perfect rival" with scenarios {
   with_tool(() => {
     expect transcript("--seed 1 --dust 3,4 --rival perfect", "hint\nquit\n") == """
       You are Pip. Type a move, hint, undo or quit.
@@ -1052,7 +1065,7 @@ test "a lost opening with a move of Mo's is played" with scenarios {
   })
 }
 
-test "one move of Pip's is enough to play a lost start" with scenarios {
+test "as Pip, one supplied move is enough to play a lost start" with scenarios {
   with_tool(() => {
     expect transcript("--dust 4,1 --rival dozy e1", "").contains(" 1. Pip drives 1 east.\n")
   })
