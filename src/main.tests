@@ -1,206 +1,31 @@
-// These tests run the real main on a simulated machine.
+// Runs the real main on a simulated machine, for the tests in end_to_end/.
 import server/scenarios {
   CommandResult, becomes_true, read_file, run_command, start_command, write_file,
 }
 import ./fixtures { handicaps }
-import ./proofreader
 import ./reader
-import ./svg
 
-fn with_tool(scene: fn()) { scenarios.run(main, autostart: false, scene) }
+pub fn with_tool(scene: fn()) { scenarios.run(main, autostart: false, scene) }
 
 // Runs a command that has to succeed, and returns what it prints.
-fn printed_by(arguments: Str, typed: [u8] = []) -> Text {
+pub fn printed_by(arguments: Str, typed: [u8] = []) -> Text {
   result = run_command(arguments, input: typed)
   expect result.exit_code == 0 and result.stderr == ""
   result.stdout
 }
 
 // What a command prints when it saves its comic, as comic.svg.
-fn story(arguments: Str) -> Text { printed_by("{arguments} -o comic.svg") }
+pub fn story(arguments: Str) -> Text { printed_by("{arguments} -o comic.svg") }
 
 // All that a challenge prints when this is typed.
-fn transcript(arguments: Str, typed: [u8]) -> Text { printed_by("challenge {arguments}", typed) }
+pub fn transcript(arguments: Str, typed: [u8]) -> Text {
+  printed_by("challenge {arguments}", typed)
+}
 
 // The words after "Moves: ", where a story last has them.
-fn moves_in(told: Str) -> List<Text> {
+pub fn moves_in(told: Str) -> List<Text> {
   line = told.lines().last_where(line => line.starts_with("Moves: ")) else return []
   line.trim_prefix("Moves: ").words().map(word => Text(word))
-}
-
-fn clashes_in(comic: Str) -> List<Text> { proofreader.clashes(svg.shapes(comic)) }
-
-// The match that `watch --seed 1` plays, which Pip wins.
-const seed_1_match = "e1 park s2 e1 park s1 park park park park park"
-
-test "a watched match can be replayed from its moves" with scenarios {
-  with_tool(() => {
-    watched = story("watch --seed 1")
-    expect watched.contains("Moves: {seed_1_match}\n")
-    expect watched.contains("Mo threw it away on turn 2, by parking.\n")
-    expect story("play --seed 1 {seed_1_match}") == watched
-    expect run_command("play --seed 1 {seed_1_match}") == run_command("watch --seed 1")
-  })
-}
-
-test "the comic is printed, unless it's saved" with scenarios {
-  with_tool(() => {
-    printed = printed_by("play --seed 1 park")
-    expect printed.starts_with("<svg ") and printed.ends_with("</svg>\n")
-    expect story("play --seed 1 park").contains("To be continued.")
-    expect read_file("comic.svg") == printed
-  })
-}
-
-test "a comic that can't be saved is reported" with scenarios {
-  with_tool(() => {
-    unsaved = run_command("play --seed 1 -o missing/comic.svg")
-    expect unsaved.exit_code == 3 and unsaved.stdout == "" and unsaved.stderr.contains("missing")
-  })
-}
-
-test "a bad move saves nothing" with scenarios {
-  with_tool(() => {
-    expect run_command("play --seed 1 zz -o comic.svg").exit_code == 1
-      and read_file("comic.svg") is none
-  })
-}
-
-test "a comic replaces the file that's there, unless a move is bad" with scenarios {
-  command = each("play", "watch", "challenge")
-  bad_moves = each("e1 zz", "e1 e6 park", "{seed_1_match} park")
-  with_tool(() => {
-    older = "an older, longer comic\n".repeat(10_000)
-    write_file("comic.svg", older)
-    refused = run_command("{command} --seed 1 {bad_moves} -o comic.svg")
-    expect refused.exit_code == 1 and refused.stdout == "" and read_file("comic.svg") == older
-
-    told = story("{command} --seed 1 e1")
-    drawn = if command == "challenge" { "play {moves_in(told).join(" ")}" } else { "{command} e1" }
-    expect read_file("comic.svg") == printed_by("{drawn} --seed 1")
-  })
-}
-
-test "the title names the crater and the seed, which is 45 unless it's given" with scenarios {
-  with_tool(() => {
-    expect run_command("play") == run_command("play --seed 45")
-    expect printed_by("play").contains("<title>Eat My Dust, in the Pudding Bowl, on day 45<")
-    expect printed_by("play --seed 1 --crater twins").contains(", in Twin Pebbles, on day 1</text>")
-  })
-}
-
-test "the options choose the day and the players" with scenarios {
-  with_tool(() => {
-    expect story("play --seed 2") != story("play --seed 1")
-    expect story("play --seed 1 --crater boot") == story("play --seed 1")
-    expect story("play --seed 1 --crater bowl") != story("play --seed 1")
-    expect story("watch --seed 1 --pip perfect --mo perfect").contains("It's a draw.")
-    expect story("watch --seed 1 park --mo perfect").contains("Pip threw it away on turn 1")
-  })
-}
-
-test "--seed may come before the command, and the last one counts" with scenarios {
-  command = each("play", "watch", "solve", "challenge")
-  with_tool(() => {
-    expect printed_by("--seed 1 {command}") == printed_by("{command} --seed 1")
-    expect printed_by("--seed 1 {command} --seed 2") == printed_by("{command} --seed 2")
-  })
-}
-
-test "--pip and --mo each set their own rover's skill" with scenarios {
-  (expert, dozer) = each(("Pip", "Mo"), ("Mo", "Pip"))
-  skills = "--{expert.lower_ascii()} perfect --{dozer.lower_ascii()} dozy"
-  with_tool(() => {
-    stories = List.filled_by(5, seed => story("watch --seed {seed} {skills}"))
-    expect stories.any(told => told.contains("{expert} is spotless"))
-    expect not stories.any(told => told.contains("{dozer} is spotless"))
-  })
-}
-
-test "solve rates the moves from where the supplied ones stop" with scenarios {
-  with_tool(() => {
-    expect printed_by("solve --seed 1").contains("It's Pip's turn. With best play it's a draw.\n")
-    expect printed_by("solve --seed 1 park").ends_with("""
-      It's Mo's turn. With best play it's a forced win for Mo.
-        park  a forced win for Mo
-        e1    a draw
-        w1    a forced win for Mo
-        w2    a forced win for Mo
-
-      """)
-    expect printed_by("solve --seed 1 {seed_1_match}").contains("The escape was driving 1 west")
-  })
-}
-
-table BadRun | arguments: Str                     | message: Str {
-  unknown    | "play park zz"                     | "turn 2: can't play zz: a move is park, or n, e, s or w and a distance from 1 to 6"
-  too_far    | "watch e3"                         | "turn 1: can't play e3: the rover has too few clean panels to drive that far"
-  rock       | "solve s1"                         | "turn 1: can't play s1: a rock is in the way"
-  opening    | "challenge e1 park e5"             | "turn 3: can't play e5: the rover has too few clean panels to drive that far"
-  too_late   | "play e1 p s2 e1 p s1 p p p p p p" | "turn 12: can't play p: the match is over"
-}
-
-test "a bad move is refused, with its turn and the reason" with scenarios {
-  bad = each(BadRun.all)
-  with_tool(() => {
-    expect run_command("{bad.arguments} --seed 1")
-      == CommandResult { exit_code: 1, stderr: "eat-my-dust: {bad.message}\n" }
-  })
-}
-
-test "a bad option is refused" with scenarios {
-  bad = each(
-    "",
-    "dance",
-    "play --seed -1",
-    "watch --mo lucky",
-    "challenge --as rock",
-    "challenge --rival lucky",
-  )
-  with_tool(() => { expect run_command("--seed 1 {bad}").exit_code == 2 })
-}
-
-test "the first match that anyone sees has some of everything" with scenarios {
-  with_tool(() => {
-    told = story("watch")
-    expect ["lands on", "bounces", "kicks up", "spotless", "threw it away"].all(
-      part => told.contains(part)
-    )
-  })
-}
-
-test "no trail flies over the rock in the first match that anyone sees" with scenarios {
-  with_tool(() => {
-    expect not reader.read(printed_by("watch")).panels.any(panel => panel.trail_crosses_a_rock())
-  })
-}
-
-test "a rover that's been hit doesn't look as if it could drive farther than it can"
-    with scenarios {
-  with_tool(() => {
-    expect run_command("play park n1 park e2").stderr.contains("too few clean panels")
-    page = reader.read(printed_by("play park n1 park"))
-    expect page.panels[2].clean_panels("mo") == 2
-    expect page.panels[3].clean_panels("mo") == 1
-  })
-}
-
-test "a long seed doesn't run into the forecast" with scenarios {
-  with_tool(() => {
-    expect clashes_in(printed_by("play --crater bowl --seed 18446744073709551615")) == []
-  })
-}
-
-test "an escape in the south-west has room for its noise" with scenarios {
-  with_tool(() => {
-    expect clashes_in(printed_by("play --seed 296 n2 w1 p p p p p e4 p w2 p p p p")) == []
-  })
-}
-
-test "the flag doesn't hide the fatal turn's noise" with scenarios {
-  with_tool(() => {
-    expect clashes_in(printed_by("play --seed 599 --crater bowl p p p p p p p e1 p p p p")) == []
-  })
 }
 
 test "a challenge that's won ends with the rest of the story, and reads no more" with scenarios {
@@ -232,14 +57,6 @@ test "a challenge that's won ends with the rest of the story, and reads no more"
         Best play: w1 park park park park park e2 park park w2 park park park park
 
         """
-  })
-}
-
-test "a bad opening is refused before a challenge prints anything" with scenarios {
-  with_tool(() => {
-    refused = run_command("challenge e1 park e5", input: "park\n")
-    expect refused.exit_code == 1 and refused.stdout == "" and refused.stderr.contains("e5")
-    expect refused == run_command("play e1 park e5")
   })
 }
 
