@@ -64,8 +64,9 @@ test "a comic replaces the file that's there, unless a move is bad" with scenari
 }
 
 test "a comic that can't be saved is reported" with scenarios {
+  command = each("play --seed 1", "watch")
   with_tool(() => {
-    unsaved = run_command("play --seed 1 -o missing/comic.svg")
+    unsaved = run_command("{command} -o missing/comic.svg")
     expect unsaved.exit_code == 3 and unsaved.stdout == "" and unsaved.stderr.contains("missing")
   })
 }
@@ -83,6 +84,15 @@ test "a bad move is refused, with its turn and the reason" with scenarios {
   with_tool(() => {
     expect run_command("{bad.arguments} --seed 1")
       == CommandResult { exit_code: 1, stderr: "eat-my-dust: {bad.message}\n" }
+  })
+}
+
+test "a move is refused after a win on the very first turn" with scenarios {
+  with_tool(() => {
+    expect run_command("play --dust 1,4 park park") == CommandResult {
+      exit_code: 1,
+      stderr: "eat-my-dust: turn 2: can't play park: the match is over\n",
+    }
   })
 }
 

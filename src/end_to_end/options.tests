@@ -49,3 +49,10 @@ test "a bad option is refused" with scenarios {
   )
   with_tool(() => { expect run_command("--seed 1 {bad}").exit_code == 2 })
 }
+
+test "an unknown crater is refused, and the option is named" with scenarios {
+  with_tool(() => {
+    refused = run_command("watch --crater moon")
+    expect refused.exit_code == 2 and refused.stdout == "" and refused.stderr.contains("--crater")
+  })
+}
