@@ -7,7 +7,7 @@ import ./duel { Duel }
 import ./notation
 import ./postmortem
 import ./rules { Day, Move, Player, Position, is_legal }
-import ./solver { Solver, forces_win, gives_nothing_away, is_level }
+import ./solver { Solver, forces_win, gives_nothing_away, is_level, no_move_helps_its_mover }
 
 pub type Request = play(Move) | hint | undo | yes | quit | typo
 
@@ -115,7 +115,7 @@ pub fn begin(take opening: Duel, player: Player, take rival: Rival) -> (Challeng
 
   // The rival's opening move can't take away a chance that the player had at dawn.
   proof if game.duel.moves.size > 0 {
-    computer.no_move_helps_its_mover(game.duel.day, game.duel.positions[0], game.duel.moves[0])
+    no_move_helps_its_mover(game.duel.day, game.duel.positions[0], game.duel.moves[0])
   }
 
   var solver = Solver(game.duel.day)
@@ -286,6 +286,6 @@ pub proof fn following_the_hints_never_loses(duel: Duel, player: Player, turns: 
   if before.mover() == player {
     prove gives_nothing_away(duel.day, before, move)
   } else {
-    computer.no_move_helps_its_mover(duel.day, before, move)
+    no_move_helps_its_mover(duel.day, before, move)
   }
 }

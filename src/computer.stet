@@ -1,8 +1,8 @@
 // The computer's rovers.
 import random
 import ./duel { Duel }
-import ./rules { Day, Move, Player, Position, TurnCount, is_legal, sunset }
-import ./solver { Solver, forces_win, gives_nothing_away }
+import ./rules { Day, Move, Position, TurnCount, is_legal, sunset }
+import ./solver { Solver, gives_nothing_away, is_no_worse, no_move_helps_its_mover }
 
 // `foresight` is how many turns the rover looks ahead, counting its rival's. A perfect rover asks
 // the solver first, and uses its foresight only to choose among the best moves.
@@ -48,12 +48,6 @@ pub fn next_move(day: Day, position: Position, skill: Skill, rng: random.Rng) ->
   choose(edit solver, position, skill, edit unused)
 }
 
-// Whether the player has kept any forced win that they had, and hasn't handed their rival one.
-pub spec fn is_no_worse(day: Day, before: Position, after: Position, player: Player) -> Bool {
-  (if forces_win(day, before, player) { forces_win(day, after, player) })
-    and (if forces_win(day, after, player.rival()) { forces_win(day, before, player.rival()) })
-}
-
 fn choose(edit solver: Solver, position: Position, skill: Skill, edit rng: random.Rng) -> Move {
   require not position.is_over()
   claim is_legal(solver.day, position, result)
@@ -97,11 +91,4 @@ fn promise(day: Day, position: Position, turns: TurnCount) -> Int {
   prove moves.has(:park)
   moves.map(move => -promise(day, position.after(day, move), turns - 1)).max()
     else panic("a rover can always park")
-}
-
-// The verdict already counts on the mover's best move, so no move leaves their rival worse off.
-pub proof fn no_move_helps_its_mover(day: Day, position: Position, move: Move) {
-  require is_legal(day, position, move)
-  claim position.after_if_legal(day, move) is some(next)
-    and is_no_worse(day, position, next, position.mover().rival())
 }

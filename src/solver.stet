@@ -35,6 +35,12 @@ pub spec fn is_level(day: Day, position: Position) -> Bool {
   every player: Player { not forces_win(day, position, player) }
 }
 
+// Whether the player has kept any forced win that they had, and hasn't handed their rival one.
+pub spec fn is_no_worse(day: Day, before: Position, after: Position, player: Player) -> Bool {
+  (if forces_win(day, before, player) { forces_win(day, after, player) })
+    and (if forces_win(day, after, player.rival()) { forces_win(day, before, player.rival()) })
+}
+
 // A Solver is for one day, and remembers its answers.
 pub type Solver { pub readonly day: Day, known: Map<(Position, Player), Bool> }
   claim every key, wins in @known { wins == forces_win(@day, key.0, key.1) }
@@ -144,6 +150,13 @@ proof fn all_moves_settle(day: Day, position: Position, player: Player) {
   }
 
   claim forces_win(day, position, player) != (position.mover() == player)
+}
+
+// The verdict already counts on the mover's best move, so no move leaves their rival worse off.
+pub proof fn no_move_helps_its_mover(day: Day, position: Position, move: Move) {
+  require is_legal(day, position, move)
+  claim position.after_if_legal(day, move) is some(next)
+    and is_no_worse(day, position, next, position.mover().rival())
 }
 
 // A rover sheds at most one lump a turn, which lets the search stop early.
