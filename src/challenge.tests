@@ -60,8 +60,8 @@ fn expect_hints_to_save(take game: Challenge, edit rng: random.Rng) {
   expect game.duel.now().is_over() and game.duel.now().ending() != :won(game.player.rival())
 }
 
-// The moves that stand, from the ticket's words. It keeps nothing else, and plays them all again
-// whenever it needs the match.
+// A challenge as README.md describes it. It keeps only the moves that stand, and plays them all
+// again whenever it needs the match.
 type Model { dawn: Duel, player: Player, rival: Rival, moves: List<Move> }
 
 fn Model.duel(self) -> Duel {

@@ -40,12 +40,13 @@ pub fn finish(edit duel: Duel, pip: Skill, mo: Skill, edit rng: random.Rng) {
   }
 }
 
-// Returns the move that `finish` would begin with, if it were given this generator.
+// Returns the move that `finish` would begin with, if it were given this generator. It draws from a
+// copy, so the same question always gets the same answer.
 pub fn next_move(day: Day, position: Position, skill: Skill, rng: random.Rng) -> Move {
   require not position.is_over()
 
-  var solver = Solver(day), unused = copy rng
-  choose(edit solver, position, skill, edit unused)
+  var solver = Solver(day), own_rng = copy rng
+  choose(edit solver, position, skill, edit own_rng)
 }
 
 fn choose(edit solver: Solver, position: Position, skill: Skill, edit rng: random.Rng) -> Move {

@@ -1,4 +1,4 @@
-// Deals the crater, the forecast and the starting squares.
+// Deals the forecast and the starting squares for a given crater, and applies a handicap.
 import random
 import ./crater { Direction, Site, Square }
 import ./duel { Duel }
