@@ -31,6 +31,13 @@ pub type Stage = players_turn | offering_retry(Size) | finished
 // after an opening, so it doesn't matter how the match got to where it is.
 pub data Rival { skill: Skill, rng: random.Rng }
 
+fn Rival.move_if_due(self, edit duel: Duel, player: Player) {
+  now = duel.now()
+  if now.is_over() or now.mover() == player { return }
+  move = computer.next_move(duel.day, now, @skill, @rng)
+  duel.play(move) catch _ { panic("the computer only chooses legal moves") }
+}
+
 pub type Challenge {
   pub readonly player: Player,
   pub readonly rival: Rival,
@@ -110,20 +117,30 @@ pub fn begin(take opening: Duel, player: Player, take rival: Rival) -> (Challeng
 
   is_yet_to_move = opening.moves.size == first_turn(opening, player)
   computer_opened = opening.moves.is_empty() and opening.now().mover() != player
-  var game = Challenge { player, rival, duel: opening, stage: :finished }
-  reply = game.carry_on(0)
+  var duel = opening
+  rival.move_if_due(edit duel, player)
 
   // The rival's opening move can't take away a chance that the player had at dawn.
-  proof if game.duel.moves.size > 0 {
-    no_move_helps_its_mover(game.duel.day, game.duel.positions[0], game.duel.moves[0])
+  proof if duel.moves.size > 0 {
+    no_move_helps_its_mover(duel.day, duel.positions[0], duel.moves[0])
   }
 
-  var solver = Solver(game.duel.day)
-  if is_yet_to_move and solver.can_force_win(game.duel.now(), player.rival()) {
+  var solver = Solver(duel.day)
+  if is_yet_to_move and solver.can_force_win(duel.now(), player.rival()) {
     fail NoChance { player, computer_opened }
   }
 
-  (game, "You are {player.title}. Type a move, hint, undo or quit.\n{reply}")
+  stage = stage_of(duel, player)
+  game = Challenge { player, rival, duel, stage }
+  greeting = "You are {player.title}. Type a move, hint, undo or quit.\n{game.news_from(0)}"
+  (game, greeting)
+}
+
+// What to wait for, once the rival has made any move that was due.
+fn stage_of(duel: Duel, player: Player) -> Stage {
+  if not duel.now().is_over() { return :players_turn }
+  blunder = postmortem.find_blunder(duel) else return :finished
+  if blunder.loser == player { :offering_retry(blunder.at) } else { :finished }
 }
 
 pub fn Challenge.answer(edit self, request: Request) -> Text {
@@ -162,7 +179,7 @@ pub fn Challenge.answer(edit self, request: Request) -> Text {
     :play(move) => @play(move)
     :hint => "{hint(@duel.day, @duel.now()).text()}\n{@prompt()}"
     :undo => @undo()
-    :quit => @end()
+    :quit => @quit()
     :yes | :typo => @refuse(notation.reminder)
   }
 }
@@ -170,20 +187,9 @@ pub fn Challenge.answer(edit self, request: Request) -> Text {
 fn Challenge.play(edit self, move: Move) -> Text {
   told = @duel.moves.size
   @duel.play(move) catch refusal { return @refuse(refusal.reason) }
-  @carry_on(told)
-}
-
-// Lets the rival move if it's due to, and goes on to the player's turn or the ending. The first
-// `told` moves have been printed already.
-fn Challenge.carry_on(edit self, told: Size) -> Text {
-  now = @duel.now()
-  if not now.is_over() and now.mover() != @player {
-    move = computer.next_move(@duel.day, now, @rival.skill, @rival.rng)
-    @duel.play(move) catch _ { panic("the computer only chooses legal moves") }
-  }
-
-  turns = commentary.turns_from(@duel, told)
-  turns + if @duel.now().is_over() { @end() } else { @start_turn() }
+  @rival.move_if_due(edit @duel, @player)
+  @stage = stage_of(@duel, @player)
+  @news_from(told)
 }
 
 // It's the player's turn, so their rover's last move is the one before last.
@@ -195,24 +201,30 @@ fn Challenge.undo(edit self) -> Text {
 // Takes back the player's move with this index, and everything after it.
 fn Challenge.go_back(edit self, at: Size) -> Text {
   @duel.rewind(at)
-  turn = @start_turn()
-  "Back to turn {@duel.now().turns_played + 1}.\n{turn}"
-}
-
-fn Challenge.start_turn(edit self) -> Text {
   @stage = :players_turn
-  "\n{commentary.board(@duel.day, @duel.now())}{@prompt()}"
+  "Back to turn {@duel.now().turns_played + 1}.\n{@situation()}"
 }
 
-fn Challenge.end(edit self) -> Text {
-  epilogue = commentary.epilogue(@duel)
-  if postmortem.find_blunder(@duel) is some(blunder) and blunder.loser == @player {
-    @stage = :offering_retry(blunder.at)
-    return "{epilogue}Retry from turn {@duel.positions[blunder.at].turns_played + 1}? (y/n)\n"
-  }
-
+fn Challenge.quit(edit self) -> Text {
   @stage = :finished
-  epilogue
+  @situation()
+}
+
+// Tells the turns after the first `told`, which have been printed already, and where they've led.
+fn Challenge.news_from(self, told: Size) -> Text {
+  commentary.turns_from(@duel, told) + @situation()
+}
+
+// Shows how the match stands, and asks whatever the stage is waiting for.
+fn Challenge.situation(self) -> Text {
+  match @stage {
+    :players_turn => "\n{commentary.board(@duel.day, @duel.now())}{@prompt()}"
+    :offering_retry(at) => {
+      turn = @duel.positions[at].turns_played + 1
+      "{commentary.epilogue(@duel)}Retry from turn {turn}? (y/n)\n"
+    }
+    :finished => commentary.epilogue(@duel)
+  }
 }
 
 fn Challenge.refuse(self, reason: Str) -> Text { "Can't do that: {reason}.\n{@prompt()}" }
