@@ -4,6 +4,9 @@ import random
 import ./commentary
 import ./computer { Skill }
 import ./duel { Duel }
+import ./lost_start {
+  NoChance, first_turn, started_with_a_chance, has_moved, is_lost_start, lost_without_a_turn,
+}
 import ./notation
 import ./postmortem
 import ./rules { Day, Move, Player, Position, is_legal }
@@ -66,36 +69,7 @@ pub spec fn Challenge.has_replied_to(self, count: Int) -> Bool {
     and @duel.moves[count] == computer.next_move(@duel.day, reached, @rival.skill, @rival.rng)
 }
 
-// The index of the position in which the player first moves, or would have. If the rival has yet to
-// open the match, it's that of the start.
-fn first_turn(duel: Duel, player: Player) -> Size {
-  if duel.positions[0].mover() == player or duel.moves.is_empty() { 0 } else { 1 }
-}
-
-// Whether the rival had no forced win on the player's first turn.
-pub spec fn had_a_chance(duel: Duel, player: Player) -> Bool {
-  not forces_win(duel.day, duel.positions[first_turn(duel, player)], player.rival())
-}
-
-// Whether the rival had already won when the player's first turn was due.
-pub spec fn lost_without_a_turn(duel: Duel, player: Player) -> Bool {
-  duel.positions[first_turn(duel, player)].ending() == :won(player.rival())
-}
-
-// Whether any of the match's moves is the player's.
-pub spec fn has_moved(duel: Duel, player: Player) -> Bool {
-  any i in 0..duel.moves.size { duel.positions[i].mover() == player }
-}
-
-// A handicap has lost the player the match before they could move, so there's no hint to follow.
-pub type NoChance {
-  pub readonly player: Player,
-  pub readonly computer_opened: Bool,  // If so, a rival of another skill might open differently.
-}
-
-// Also returns all that's printed before the first wait. Whoever follows the hints must never lose,
-// so this fails with NoChance if the player has yet to move and is already lost. A player who has
-// made a move from a lost start wasn't following a hint, and may play on.
+// Also returns all that's printed before the first wait. Fails with NoChance at a lost start.
 pub fn begin(take opening: Duel, player: Player, take rival: Rival) -> (Challenge, Text) {
   claim if succeeds {
     game = result.0
@@ -104,30 +78,22 @@ pub fn begin(take opening: Duel, player: Player, take rival: Rival) -> (Challeng
       and game.duel.continues(old opening)
       and game.has_replied_to((old opening).moves.size)
       and game.asks_the_player()
-      and (had_a_chance(game.duel, player) or has_moved(old opening, player))
+      and (started_with_a_chance(game.duel, player) or has_moved(old opening, player))
       and not lost_without_a_turn(game.duel, player)
   }
 
   // It's never refused if the opening leaves the player a chance, and so never on a level day.
-  claim if had_a_chance(old opening, player) { succeeds }
+  claim if started_with_a_chance(old opening, player) { succeeds }
   claim if is_level((old opening).day, (old opening).positions[0]) { succeeds }
 
   // Nor is it refused if the opening has a move of the player's, however the match stands.
   claim if has_moved(old opening, player) { succeeds }
 
-  is_yet_to_move = opening.moves.size == first_turn(opening, player)
-  computer_opened = opening.moves.is_empty() and opening.now().mover() != player
+  supplied = opening.moves.size
   var duel = opening
   rival.move_if_due(edit duel, player)
-
-  // The rival's opening move can't take away a chance that the player had at dawn.
-  proof if duel.moves.size > 0 {
-    no_move_helps_its_mover(duel.day, duel.positions[0], duel.moves[0])
-  }
-
-  var solver = Solver(duel.day)
-  if is_yet_to_move and solver.can_force_win(duel.now(), player.rival()) {
-    fail NoChance { player, computer_opened }
+  if is_lost_start(duel, player) {
+    fail NoChance { player, computer_opened: duel.moves.size > supplied }
   }
 
   stage = stage_of(duel, player)
@@ -150,7 +116,7 @@ pub fn Challenge.answer(edit self, request: Request) -> Text {
 
   // No undo or retry goes back to before the player's first turn.
   claim first_turn(@duel, @player) == first_turn(old @duel, @player)
-  claim had_a_chance(@duel, @player) == had_a_chance(old @duel, @player)
+  claim started_with_a_chance(@duel, @player) == started_with_a_chance(old @duel, @player)
   claim lost_without_a_turn(@duel, @player) == lost_without_a_turn(old @duel, @player)
 
   // Nothing that's typed changes who plays whom, or how the rival chooses.
@@ -283,7 +249,7 @@ pub proof fn following_the_hints_never_loses(duel: Duel, player: Player, turns: 
     }
   }
 
-  claim if had_a_chance(duel, player) or turns > first_turn(duel, player) {
+  claim if started_with_a_chance(duel, player) or turns > first_turn(duel, player) {
     not forces_win(duel.day, duel.positions[turns], player.rival())
   }
 

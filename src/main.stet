@@ -11,6 +11,7 @@ import ./crater { Site }
 import ./deal
 import ./duel { Duel }
 import ./handicap { Handicap }
+import ./lost_start { NoChance }
 import ./notation
 import ./rules { Player }
 
@@ -189,7 +190,7 @@ fn run(options: Options) uses files, Stdin, Stdout {
   }
 }
 
-fn explain(lost: challenge.NoChance) -> LogLine {
+fn explain(lost: NoChance) -> LogLine {
   winner = lost.player.rival().title
   options: LogLine = if lost.computer_opened {
     "--dust, --seed or --rival"
@@ -214,7 +215,7 @@ fn main() -> u8 uses Console, Env, Exit.quit, Log, Stdin, Stdout, files {
         1,
         "eat-my-dust: turn {bad.turn}: can't play {bad.word}: {system.unquoted_line(bad.reason)}",
       )
-      challenge.NoChance(lost) => io.report(2, "eat-my-dust: {explain(lost)}")
+      NoChance(lost) => io.report(2, "eat-my-dust: {explain(lost)}")
       io.Error(reason) => io.report(3, "eat-my-dust: {reason}")
     }
   }
