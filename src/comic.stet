@@ -62,7 +62,7 @@ fn turn_panel(duel: Duel, at: Int, is_fatal: Bool, edit script: Script) -> Panel
   lines = script.banter(before.mover(), commentary.event(duel.day, before, move))
   picture: Html = if is_fatal {
     planted = flag.plant(before.rover(before.mover()).square, after)
-    scene.turn(duel.day, before, move, planted.area(), planted)
+    scene.turn(duel.day, before, move, :flag(planted))
   } else {
     scene.turn(duel.day, before, move)
   }
@@ -82,7 +82,7 @@ fn inquest(duel: Duel, blunder: Blunder, edit script: Script) -> List<Panel> {
   gust = (blunder.loser, before.gust(duel.day))
   planted = flag.plant(before.rover(blunder.loser).square, before)
   flagged = scene.still(duel.day, before, Moods.of(blunder.loser, :glum, :smug), planted)
-  escape = scene.turn(duel.day, before, blunder.escape, daydream_label_area)
+  escape = scene.turn(duel.day, before, blunder.escape, :label(daydream_label_area))
   rest = "It could have gone: {notation.write_all(line.moves)}"
   [
     Panel {

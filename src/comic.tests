@@ -56,7 +56,7 @@ test "the flag stands where the loser threw it away, and the escape follows it" 
   }
 
   expect panels[panels.size - 2].contains(
-    scene.turn(played.day, before, blunder.escape, daydream_label_area).text()
+    scene.turn(played.day, before, blunder.escape, :label(daydream_label_area)).text()
   )
 }
 

@@ -32,15 +32,20 @@ table reaction(event: Event) -> (Mood, Mood, Str) {
   :kicked_up => (:splatted, :smug, "FWUMP!")
 }
 
-// The crater just after a move, with the marks that the move left. Its noise stays out of
-// `reserved`, where the caller has something to add.
-pub fn turn(
-  day: Day,
-  before: Position,
-  move: Move,
-  reserved: Area? = none,
-  flag: Flag? = none,
-) -> Html {
+// Something that shares a turn's picture, and that the noise has to keep clear of.
+pub type Overlay =
+  | flag(Flag)   // The solver's flag, which is drawn with the picture.
+  | label(Area)  // The room for words that the caller adds afterward.
+
+fn Overlay.area(self) -> Area {
+  match self {
+    :flag(planted) => planted.area()
+    :label(area) => area
+  }
+}
+
+// The crater just after a move, with the marks that the move left.
+pub fn turn(day: Day, before: Position, move: Move, overlay: Overlay? = none) -> Html {
   after = before.after(day, move)
   (own, rival, sound) = reaction(commentary.event(day, before, move))
   pieces = clay.pieces(day.crater, after, Moods.of(before.mover(), own, rival))
@@ -50,7 +55,8 @@ pub fn turn(
   }
 
   action: Html = "{marks.under}{pieces}{marks.over}"
-  "{backdrop(after)}{flagged(action, flag)}{noise(sound, marks.loudest, after, reserved)}"
+  flag: Flag? = if overlay is some(:flag(planted)) { planted } else { none }
+  "{backdrop(after)}{flagged(action, flag)}{noise(sound, marks.loudest, after, overlay?.area())}"
 }
 
 // What's drawn under the pieces and over them, and the square that the noise comes from.
