@@ -70,16 +70,8 @@ fn gust_marks(day: Day, before: Position) -> Marks {
   match before.flight(day) {
     :sheltered => Marks { under, over: "", loudest: from }
     :bounced => Marks { under, over: trail.rebound(day.crater, from, wind), loudest: from }
-    :hit => Marks {
-      under,
-      over: trail.lob(day.crater, from, wind, target, clay.head(target)),
-      loudest: target,
-    }
-    :fell(square) => Marks {
-      under,
-      over: trail.lob(day.crater, from, wind, square, clay.ground(square)),
-      loudest: square,
-    }
+    :hit => Marks { under, over: trail.hit(day.crater, from, wind, target), loudest: target }
+    :fell(square) => Marks { under, over: trail.fall(day.crater, from, square), loudest: square }
   }
 }
 

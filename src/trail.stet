@@ -8,31 +8,58 @@ import ./crater { Crater, Direction, Square, squares }
 // A cubic Bézier curve, by its control points.
 type Curve = [Point; 4]
 
-// A flight to `end`, which is a point on the square `to`. One that goes north or south bows
-// sideways, so that it doesn't hide the rovers.
-pub fn lob(crater: Crater, from: Square, wind: Direction, to: Square, end: Point) -> Html {
-  start = clay.deck(from)
-  middle = halfway(start, end)
-  side = if start.x < scene_width / 2 { 1 } else { -1 }
-  bend = if start.x == end.x { middle.moved(85 * side, -15) } else { middle.moved(0, -80) }
+// A flight straight downwind, to the ground.
+pub fn fall(crater: Crater, from: Square, to: Square) -> Html {
+  (start, end) = (clay.deck(from), clay.ground(to))
+  draw(crater, Arch.bold.between(start, end), Arch.tight.between(start, end))
+}
 
-  // The lump goes straight downwind until it's level with `to`, which may be one square aside.
-  level =
-    clay.deck(if wind.dx == 0 { Square { ..to, x: from.x } } else { Square { ..to, y: from.y } })
-  tight: Curve = if end == clay.ground(to) {
-    arch = if wind.dx == 0 { middle.moved(40 * side, 0) } else { middle.moved(0, -18) }
-    [start, arch, arch, end]
+// A flight to the face of the rover on `target`.
+pub fn hit(crater: Crater, from: Square, wind: Direction, target: Square) -> Html {
+  draw(crater, Arch.bold.between(clay.deck(from), clay.head(target)), swoop(from, wind, target))
+}
+
+// How far an arch is pulled from a straight line. Most are pulled up by `height`. One that goes
+// straight north or south would hide the rovers, so it's pulled sideways by `bow`, and up by only
+// `bow_height`.
+table Arch | height: Int | bow: Int | bow_height: Int {
+  bold     | 80          | 85       | 15
+  tight    | 18          | 40       | 0
+}
+
+fn Arch.between(self, start: Point, end: Point) -> Curve {
+  height = if start.x == end.x { @bow_height } else { @height }
+  bend = halfway(start, end).moved(@sideways(start, end), -height)
+  [start, bend, bend, end]
+}
+
+// How far to the east a flight bows. It always bows toward the middle of the picture.
+fn Arch.sideways(self, start: Point, end: Point) -> Int {
+  if start.x != end.x { return 0 }
+  if start.x < scene_width / 2 { @bow } else { -@bow }
+}
+
+// A swoop comes up to a face from below, since a head overlaps any rock that's behind it.
+const swoop_dip = 20
+
+// Going north, it leans toward its target to get around the thrower's own face.
+const swoop_lean = 45
+
+// The tight curve of a hit. The lump goes straight downwind until it's level with `target`, which
+// may be one square aside.
+fn swoop(from: Square, wind: Direction, target: Square) -> Curve {
+  (start, end) = (clay.deck(from), clay.head(target))
+  passed = if wind.dx == 0 {
+    Square { ..target, x: from.x }
   } else {
-    // It comes up to a face from below, since a head overlaps any rock that's behind it.
-    bow = if start.x == end.x { 40 * side } else { 0 }
-    dip = if wind == :south { 0 } else { 20 }
-
-    // Going north, it leans toward its target to get around the thrower's own face.
-    lean = if wind == :north { 45 * (end.x - start.x).sign() } else { 0 }
-    [start, halfway(start, level).moved(bow + lean, 0), level.moved(bow, dip), end]
+    Square { ..target, y: from.y }
   }
 
-  draw(crater, [start, bend, bend, end], tight)
+  level = clay.deck(passed)
+  bow = Arch.tight.sideways(start, end)
+  dip = if wind == :south { 0 } else { swoop_dip }
+  lean = if wind == :north { swoop_lean * (end.x - start.x).sign() } else { 0 }
+  [start, halfway(start, level).moved(bow + lean, 0), level.moved(bow, dip), end]
 }
 
 fn halfway(a: Point, b: Point) -> Point { Point { x: (a.x + b.x) / 2, y: (a.y + b.y) / 2 } }
