@@ -1,3 +1,5 @@
+// Every picture is checked through `reader`. Most tests read the sample matches, which have every
+// kind of turn and ending. Those whose names begin "for any seed" read random ones.
 import ./crater { Crater, Direction, Site, squares }
 import ./fixtures { handicaps, random_duel, read_picture, sample_count, scripted_duel }
 import ./proofreader
@@ -5,60 +7,6 @@ import ./reader { Page, View }
 import ./rules { Flight, Move }
 import ./sulks { Cue }
 import ./svg { Spot }
-
-fn panels_of(svg: Str) -> List<Str> {
-  var parts = svg.split_text("<g class=\"panel\"").list()
-  _ = parts.remove(0)
-  parts
-}
-
-test "every panel shows both rovers and all of the dust" (site: Site, seed: u64) {
-  dust = each(handicaps)
-  for panel in panels_of(draw(random_duel(site, seed, dust), site, seed)) {
-    expect panel.count("#head-pip") == 1 and panel.count("#head-mo") == 1
-    expect panel.count("#lump") + panel.count("#face-splatted") == dust.pip + dust.mo
-  }
-}
-
-test "each turn has a panel, with its caption and the dust that it left" (site: Site, seed: u64) {
-  played = random_duel(site, seed)
-  panels = panels_of(draw(played, site, seed))
-  inquest_size = if postmortem.find_blunder(played) is none { 0 } else { 3 }
-  expect panels.size == played.moves.size + 2 + inquest_size
-  for at, position in played.positions {
-    expect panels[at].contains(">Pip {position.pip.dust}<")
-      and panels[at].contains(">Mo {position.mo.dust}<")
-    if at > 0 {
-      expect panels[at].contains(">{at}. {position.mover().rival().title} ")
-    }
-  }
-}
-
-test "the flag stands where the loser threw it away, and the escape follows it" (
-  site: Site,
-  seed: u64,
-) {
-  played = random_duel(site, seed)
-  svg = draw(played, site, seed)
-  blunder = postmortem.find_blunder(played) else {
-    expect not svg.contains("#flag") and not svg.contains("If only")
-    return
-  }
-
-  panels = panels_of(svg)
-  before = played.positions[blunder.at]
-  spot = clay.center(before.rover(blunder.loser).square)
-  for at, panel in panels {
-    is_flagged = at == blunder.at + 1 or at == panels.size - 3
-    expect panel.contains("'#flagged-square' x='{spot.x}' y='{spot.y}'") == is_flagged
-    expect panel.contains("'#flag'") == is_flagged
-    expect panel.contains("If only") == (at >= panels.size - 2)
-  }
-
-  expect panels[panels.size - 2].contains(
-    scene.turn(played.day, before, blunder.escape, :label(daydream_label_area)).text()
-  )
-}
 
 // One of the sample matches, and what its reader sees.
 fn sample(number: Int) -> (Duel, Page) {
@@ -119,6 +67,17 @@ test "every rock, rover and lump is drawn where it was after that turn" {
   (played, page) = sample(each(0..sample_count))
   for at, position in played.positions {
     expect page.panels[at].pieces() == pieces_of(played.day.crater, position)
+  }
+}
+
+test "for any seed and handicap, every panel has both rovers and all of the dust" (
+  site: Site,
+  seed: u64,
+) {
+  dust = each(handicaps)
+  for panel in reader.read(draw(random_duel(site, seed, dust), site, seed)).panels {
+    expect panel.count("#head-pip") == 1 and panel.count("#head-mo") == 1
+    expect panel.count("#lump") + panel.count("#face-splatted") == dust.pip + dust.mo
   }
 }
 
@@ -267,12 +226,18 @@ test "a turn's panel shows the way that the wind blew or the rover drove, and wh
   }
 }
 
-test "each caption tells its own turn, in full" {
-  (played, page) = sample(each(0..sample_count))
+fn expect_captions(page: Page, played: Duel) {
+  for at, position in played.positions { expect page.panels[at].scores() == scores_of(position) }
   for at, move in played.moves {
-    expect page.panels[at + 1].caption()
-      == "{at + 1}. {commentary.turn(played.day, played.positions[at], move)}"
+    (caption, before) = (page.panels[at + 1].caption(), played.positions[at])
+    expect caption.starts_with("{at + 1}. {before.mover().title} ")
+    expect caption == "{at + 1}. {commentary.turn(played.day, before, move)}"
   }
+}
+
+test "each caption tells its own turn, in full, beside the dust that it left" {
+  (played, page) = sample(each(0..sample_count))
+  expect_captions(page, played)
 }
 
 // Whether the rover says one of its lines for this cue, or nothing if there's no cue.
@@ -344,8 +309,32 @@ test "the close-up shows how the match ended" {
   expect panel.caption() == commentary.ending(played.now())
 }
 
-test "the solver's row shows the last chance, the escape, and the ending that it leads to" {
+fn expect_flags(page: Page, played: Duel) {
+  blunder = postmortem.find_blunder(played)
+  expect not page.header.any(shape => shape.name.starts_with("#flag"))
+  for at, panel in page.panels {
+    if blunder is some(found) and (at == found.at + 1 or at == page.panels.size - 3) {
+      square = played.positions[found.at].rover(found.loser).square.label()
+      expect panel.props("#flag").map(flag => panel.place(flag.at())) == [square]
+      expect panel.props("#flagged-square").map(paint => paint.at()) == [panel.tiles[square]]
+    } else {
+      expect panel.count("#flag") == 0 and panel.count("#flagged-square") == 0
+    }
+  }
+}
+
+test "the loser's square is flagged on the fatal turn and in the solver's row, and nowhere else" {
   (played, page) = sample(each(0..sample_count))
+  expect_flags(page, played)
+}
+
+fn expect_solvers_row(page: Page, played: Duel) {
+  // Only the row's last two panels are daydreams.
+  expect not reader.mentions(page.header, "If only")
+  for at, panel in page.panels {
+    expect reader.mentions(panel.shapes, "If only") == (at > played.positions.size + 1)
+  }
+
   row = page.panels[played.positions.size + 1..]
   blunder = postmortem.find_blunder(played) else {
     expect row.is_empty()
@@ -359,14 +348,11 @@ test "the solver's row shows the last chance, the escape, and the ending that it
   expect flagged.face(blunder.loser.rival().name) == "smug"
   expect flagged.caption() == commentary.blunder(played, blunder)
   expect reader.gusts(flagged.shapes) == [badge(blunder.loser, before.gust(day))]
-  for panel in [flagged, page.panels[blunder.at + 1]] {
-    expect panel.props("#flag").map(flag => panel.place(flag.at()))
-      == [before.rover(blunder.loser).square.label()]
-  }
 
   expect escape.pieces() == pieces_of(day.crater, before.after(day, blunder.escape))
   expect escape.caption() == commentary.escape(blunder)
   expect_turn(escape, day, before, blunder.escape)
+  expect escape.shows(scene.turn(day, before, blunder.escape, :label(daydream_label_area)).text())
   expect says(flagged, blunder.loser, :regretting) and says(escape, blunder.loser, :escaping)
 
   // A reader who plays the moves in the last caption reaches the ending in the picture.
@@ -375,6 +361,22 @@ test "the solver's row shows the last chance, the escape, and the ending that it
   line = scripted_duel(day, before, words)
   expect line.moves[0] == blunder.escape and line.now().ending() == blunder.missed
   expect_close_up(ending, line.now())
+}
+
+test "the solver's row shows the last chance, the escape, and the ending that it leads to" {
+  (played, page) = sample(each(0..sample_count))
+  expect_solvers_row(page, played)
+}
+
+test "for any seed, the captions, the flags and the solver's row are right too" (
+  site: Site,
+  seed: u64,
+) {
+  played = random_duel(site, seed)
+  page = reader.read(draw(played, site, seed))
+  expect_captions(page, played)
+  expect_flags(page, played)
+  expect_solvers_row(page, played)
 }
 
 test "the panels are in reading order, on the page and clear of each other" {

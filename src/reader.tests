@@ -71,6 +71,21 @@ pub fn View.props(self, name: Str) -> List<Shape> {
   @foreground().filter(shape => shape.name == name)
 }
 
+// How many times a prop is used, even where the scenery hides it.
+pub fn View.count(self, name: Str) -> Int { @shapes.count(shape => shape.name == name) }
+
+// Whether the panel has all of this picture, shape for shape.
+pub fn View.shows(self, picture: Str) -> Bool {
+  parts = svg.shapes(picture)
+  any first in 0..=@shapes.size - parts.size {
+    every at in 0..parts.size { @shapes[first + at].is_like(parts[at]) }
+  }
+}
+
+pub fn mentions(shapes: [Shape], phrase: Str) -> Bool {
+  shapes.any(shape => shape.words.contains(phrase))
+}
+
 // The rover whose color a shape has.
 pub fn owner(shape: Shape) -> Text? {
   shape.within.last_where(name => name == "pip" or name == "mo")

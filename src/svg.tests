@@ -55,6 +55,11 @@ pub fn Shape.at(self) -> Spot { @frame.origin }
 
 pub fn Shape.attribute(self, name: Str) -> Str { @attributes.get(name) else "" }
 
+// Whether they're the same element, whatever groups they're in.
+pub fn Shape.is_like(self, other: Shape) -> Bool {
+  @name == other.name and @attributes == other.attributes and @words == other.words
+}
+
 // Returns every element, in the order that they're painted.
 pub fn shapes(svg: Str) -> List<Shape> {
   var found = List<Shape>()
