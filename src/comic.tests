@@ -284,6 +284,8 @@ test "the sun crosses the sky as the turns go by, and the sky darkens" {
 fn expect_close_up(panel: View, end: Position) {
   expect panel.scores() == scores_of(end)
   expect panel.pieces().count(piece => piece == "lump on the plain") == end.fallen.sum()
+  expect panel.count("#calling-home") == Player.all.count(player => end.rover(player).dust == 0)
+  expect (panel.count("#snoring") > 0) == (end.ending() == :draw)
   for player in Player.all {
     props = panel.props_at(player.name)
     expect props.has("#head-{player}")
@@ -307,6 +309,14 @@ test "the close-up shows how the match ended" {
   panel = page.panels[played.positions.size]
   expect_close_up(panel, played.now())
   expect panel.caption() == commentary.ending(played.now())
+}
+
+test "for any seed, the close-up is right wherever the match stops" (site: Site, seed: u64) {
+  var script = Script(random.new(seed))
+  for end in random_duel(site, seed).positions {
+    framed = frame(ending_panel(end, commentary.ending(end), 1, edit script), 0)
+    expect_close_up(reader.read(framed.text()).panels[0], end)
+  }
 }
 
 fn expect_flags(page: Page, played: Duel) {

@@ -1,19 +1,25 @@
-import ./fixtures { dawn, open_ground, steady_day }
+import ./fixtures { dawn, open_ground, read_picture, steady_day }
 import ./proofreader
+import ./reader { View }
 import ./svg
 
 const day = steady_day(open_ground, :east, 2)
 
+fn picture_of(before: Position, move: Move) -> View {
+  read_picture(day.crater, turn(day, before, move))
+}
+
 test "a hit splats on the rival's face" {
-  picture = turn(day, dawn("a1", "c2"), :park)
-  expect picture.text().contains("#head-mo\"/><use href=\"#face-splatted")
-  expect picture.text().contains("SPLAT!") and picture.text().contains("#breeze")
+  picture = picture_of(dawn("a1", "c2"), :park)
+  expect picture.marks() == ["breeze blowing east", "splat on mo"]
+  expect picture.props_at("mo").has("#head-mo") and picture.noises() == ["SPLAT!"]
 }
 
 test "a drive leaves puffs only where it kicks up dust" {
   before = dawn("a1", "a4").after(day, :park).after(day, :park)
-  expect not turn(day, before, :drive(:east, 1)).text().contains("#puff")
-  expect turn(day, before, :drive(:east, 3)).text().contains("#puff")
+  expect picture_of(before, :drive(:east, 1)).count("#puff") == 0
+  expect picture_of(before, :drive(:east, 3)).marks().filter(mark => mark.starts_with("puff"))
+    == ["puff on c1"]
 }
 
 test "every noise finds room beside the flag, wherever the rovers are" {

@@ -99,7 +99,8 @@ test "a rover that never had a chance gets no flag" with scenarios {
   with_tool(() => {
     expect story("play --seed 45 --dust 1,4 park")
       .ends_with("Pip is spotless, and calls home!\nMoves: park\n")
-    expect read_file("comic.svg") is some(comic) and not comic.contains("'#flag'")
+    expect read_file("comic.svg") is some(comic)
+      and reader.read(comic).panels.all(panel => panel.count("#flag") == 0)
   })
 }
 

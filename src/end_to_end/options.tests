@@ -1,6 +1,7 @@
 // The options that choose the day and the players. Those about --dust are in handicaps.tests.
 import server/scenarios { run_command }
 import ../main { printed_by, story, with_tool }
+import ../reader
 
 test "the options choose the day and the players" with scenarios {
   with_tool(() => {
@@ -23,8 +24,12 @@ test "--seed may come before the command, and the last one counts" with scenario
 test "the title names the crater and the seed, which is 45 unless it's given" with scenarios {
   with_tool(() => {
     expect run_command("play") == run_command("play --seed 45")
-    expect printed_by("play").contains("<title>Eat My Dust, in the Pudding Bowl, on day 45<")
-    expect printed_by("play --seed 1 --crater twins").contains(", in Twin Pebbles, on day 1</text>")
+    expect reader.read(printed_by("play")).header.any(
+      shape => shape.name == "title"
+        and shape.words == "Eat My Dust, in the Pudding Bowl, on day 45"
+    )
+    expect reader.read(printed_by("play --seed 1 --crater twins")).header
+      .any(shape => shape.name == "text" and shape.words.ends_with(", in Twin Pebbles, on day 1"))
   })
 }
 
