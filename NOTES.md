@@ -34,7 +34,7 @@ The comic:
 - A lump that has just landed on a rover is drawn on its face, and the panel that it costs is smeared.
 
 The command line:
-- With no `--seed` the seed is 45. `-o` replaces a file that's already there.
+- `-o` replaces a file that's already there.
 - The story always goes to standard output, so `-o /dev/stdout` prints it after the comic.
 - A supplied move after the end is a bad move. A bad move is reported ahead of a `--dust` that leaves the
   player no chance.
