@@ -6,7 +6,7 @@ import ./computer { Skill }
 import ./duel { Duel }
 import ./hints { hint }
 import ./lost_start {
-  NoChance, first_turn, started_with_a_chance, has_moved, is_lost_start, lost_without_a_turn,
+  NoChance, first_turn, has_moved, is_lost_start, lost_without_a_turn, started_with_a_chance,
 }
 import ./notation
 import ./postmortem

@@ -2,7 +2,7 @@
 // them the match before they can move, and then there's no hint to follow.
 import ./duel { Duel }
 import ./rules { Player }
-import ./solver { Solver, forces_win, no_move_helps_its_mover }
+import ./solver { Solver, forces_win }
 
 // The failure for a challenge that's refused.
 pub data NoChance {
@@ -19,9 +19,6 @@ pub fn is_lost_start(duel: Duel, player: Player) -> Bool {
   claim if result { forces_win(duel.day, duel.positions[0], player.rival()) }
 
   if duel.positions[..duel.moves.size].any(before => before.mover() == player) { return false }
-  proof if duel.moves.size > 0 {
-    no_move_helps_its_mover(duel.day, duel.positions[0], duel.moves[0])
-  }
 
   var solver = Solver(duel.day)
   solver.can_force_win(duel.now(), player.rival())
